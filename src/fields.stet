@@ -11,7 +11,10 @@ pub fn leaves(value: json.Tree, path: FieldPath = []) -> List<Leaf> {
 
   if value is :object(members) and not members.names.is_empty() {
     var found = List<Leaf>()
-    for index, name in members.names { found.append(leaves(members.values[index], path + [name])) }
+    for index, name in members.names {
+      found.append(leaves(members.values[index], (copy path) + [name]))
+    }
+
     return found
   }
 

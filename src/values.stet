@@ -44,6 +44,15 @@ pub fn Value.of(tree: json.Tree) -> Value? {
   }
 }
 
+// Returns none for digits that aren't a JSON number, which only a damaged cell can have.
+pub fn Value.tree(self) -> json.Tree? {
+  match self {
+    :bool(flag) => :bool(flag)
+    :number(digits) => :number(try json.Number.of(digits))
+    :text(text) => :text(text)
+  }
+}
+
 // Returns the narrowest kind of column that gives this value back as it was written.
 pub fn Value.kind(self) -> Kind {
   match self {

@@ -1,0 +1,140 @@
+// Flattens a report into parent and child rows, and puts it together again.
+import json
+import ./fields { Census, Field, Leaf }
+import ./layouts { FieldPath, Layout, Needs, TableKey }
+import ./reports { Report }
+import ./values { Value }
+
+// The report itself, or one item of a list in it.
+pub data Row {
+  table: TableKey,
+  // Rows are numbered within their report, from 0. A row comes after its parent, and after the
+  // earlier items of its list.
+  number: Int,
+  parent: Parent?,
+  cells: Map<FieldPath, Value> = Map(),
+  // What's left of the row's value without its cells and child rows, nested as it was submitted.
+  overflow: json.Tree? = none,
+}
+
+pub data Parent { number: Int, position: Int }
+
+// The tables that the database has confirmed.
+pub type Tables = Map<TableKey, Layout>
+
+// Whether the row's table exists, and has a wide enough column for each of its cells.
+pub fn Row.fits(self, tables: Tables) -> Bool {
+  tables.get(@table) is some(layout)
+    and @cells.all((path, value) => layout.accepts(path, value.kind()))
+}
+
+// `strays` are the fields that are in an overflow column because they're still rare.
+pub data Flat { rows: List<Row> = [], strays: Set<Field> = Set() }
+
+// A field becomes a cell, and a list becomes child rows, if it has a place in the database or is
+// common enough to be given one. So the rows may not fit until their tables have been changed.
+pub fn flatten(report: Report, tables: Tables, census: Census) -> Flat {
+  var flat = Flat {}
+  flat.add_row(TableKey { form: report.form }, none, report.fields(), tables, census)
+  flat
+}
+
+fn Flat.add_row(
+  edit self,
+  table: TableKey,
+  parent: Parent?,
+  whole: json.Tree,
+  tables: Tables,
+  census: Census,
+) {
+  number = @rows.size
+  @rows.push(Row { table, number, parent })
+  layout = tables.get(table)
+  for leaf in fields.leaves(whole) {
+    if Value.of(leaf.value) is some(value) and earns_column(table, leaf.path, layout, census) {
+      @rows[number].cells[leaf.path] = value
+    } else if leaf.value is :list(items)
+        and not items.is_empty()
+        and earns_table(table.child(leaf.path), tables, census) {
+      for position, item in items {
+        @add_row(table.child(leaf.path), Parent { number, position }, item, tables, census)
+      }
+    } else {
+      if not put(edit @rows[number].overflow, leaf.path, leaf.value) {
+        panic("leaves don't overlap")
+      }
+
+      @add_strays(table, leaf, census)
+    }
+  }
+}
+
+fn earns_column(table: TableKey, path: FieldPath, layout: read Layout?, census: Census) -> Bool {
+  if layout is some(existing) {
+    if existing.columns.has(path) { return true }
+    if not existing.has_room_for(path) { return false }
+  }
+
+  census.is_common(:value(table, path))
+}
+
+fn earns_table(table: TableKey, tables: Tables, census: Census) -> Bool {
+  tables.has(table) or census.is_common(:list(table))
+}
+
+fn Flat.add_strays(edit self, table: TableKey, leaf: Leaf, census: Census) {
+  var found = Set<Field>()
+  fields.find_in_leaf(table, leaf, edit found)
+  for field in found {
+    if not census.is_common(field) { @strays.add(field) }
+  }
+}
+
+// Returns false if the path leads through something that isn't an object.
+fn put(edit whole: json.Tree?, path: FieldPath, take value: json.Tree) -> Bool {
+  if path.is_empty() { return replace(edit whole, value) is none }
+  var object = whole.take() else json.from_members([])
+  was_put = object.put_at(path.map(name => name[..]), value)
+  whole = object
+  was_put
+}
+
+// Returns the change that each table needs before these rows fit.
+pub fn unmet_needs(rows: [Row], tables: Tables) -> Map<TableKey, Needs> {
+  claim result.is_empty() == every row in rows { row.fits(tables) }
+
+  var unmet = Map<TableKey, Needs>()
+  for row in rows {
+    if row.fits(tables) { continue }
+    edit needs = unmet.get_or_insert(row.table, Needs.new())
+    for path, value in row.cells { needs.add(path, value.kind()) }
+  }
+
+  unmet
+}
+
+// Returns the fields that these rows were flattened from, or none if they don't make up a report.
+// They may be in any order.
+pub fn rebuild(take rows: List<Row>) -> json.Tree? {
+  rows.sort_by_int(row => row.number)
+
+  // Going from the last row to the first finishes each item before the row that it belongs to.
+  var lists_by_parent = Map<Int, Map<FieldPath, List<json.Tree>>>()
+  while rows.pop() is some(row) {
+    var whole = row.overflow
+    for path, value in row.cells {
+      if not put(edit whole, path, try value.tree()) { return none }
+    }
+
+    for path, items in lists_by_parent.swap_remove(row.number) else Map() {
+      if not put(edit whole, path, :list(items.reversed())) { return none }
+    }
+
+    parent = row.parent
+      else return if rows.is_empty() and lists_by_parent.is_empty() { whole } else { none }
+    edit lists = lists_by_parent.get_or_insert(parent.number, Map())
+    lists.get_or_insert(try row.table.lists.last(), []).push(try whole)
+  }
+
+  none
+}

@@ -1,0 +1,88 @@
+import ./samples { Members, report }
+
+fn describe(row: Row) -> Text {
+  var words: List<Text> = [row.table.lists.map(path => path.join(".")).join("/") + "#{row.number}"]
+  if row.parent is some(parent) { words.push("in #{parent.number}[{parent.position}]") }
+  for path, value in row.cells { words.push("{path.join(".")}={value.encode(:json)}") }
+  if row.overflow is some(rest) { words.push("+{rest.json()}") }
+  words.join(" ")
+}
+
+fn census_of(threshold: fields.Threshold, seen: [Report]) -> Census {
+  var census = Census.new(threshold)
+  for one in seen { census.count(one) }
+  census
+}
+
+fn grow_to_fit(edit tables: Tables, rows: [Row]) {
+  for table, needs in unmet_needs(rows, tables) {
+    tables.get_or_insert(table, Layout.new()).grow(needs)
+  }
+}
+
+test "nested objects become cells, and lists become child rows" {
+  sent = report(
+    "a",
+    "stock",
+    `"clinic":{"name":"Jumla"},"items":[{"lots":[7,8],"qty":2},{"qty":null}],"x":[]`,
+  )
+  expect flatten(sent, Map(), census_of(1, [sent])).rows.map(describe) == [
+    `#0 clinic.name="Jumla" +{"x":[]}`,
+    `items#1 in #0[0] qty=2`,
+    `items/lots#2 in #1[0] =7`,
+    `items/lots#3 in #1[1] =8`,
+    `items#4 in #0[1] +{"qty":null}`,
+  ]
+}
+
+test "rare fields and rare lists go in the overflow" {
+  usual = report("a", "stock", `"fridge":{"temp":4}`)
+  odd = report("b", "stock", `"fridge":{"note":"noisy","temp":5},"photos":["p1"]`)
+  flat = flatten(odd, Map(), census_of(2, [usual, odd]))
+  expect flat.rows.map(describe)
+    == [`#0 fridge.temp=5 +{"fridge":{"note":"noisy"},"photos":["p1"]}`]
+
+  stock = TableKey { form: "stock" }
+  photos = stock.child(["photos"])
+  expect flat.strays.keys()
+    == [:value(stock, ["fridge", "note"]), :list(photos), :value(photos, [])]
+}
+
+test "a field that has a place uses it, even if this run hasn't seen it before" {
+  sent = report("a", "stock", `"items":[{"qty":2}]`)
+  var tables: Tables = Map()
+  grow_to_fit(edit tables, flatten(sent, tables, census_of(1, [sent])).rows)
+  expect flatten(sent, tables, Census.new(3)).rows.map(describe) == ["#0", "items#1 in #0[0] qty=2"]
+}
+
+test "fields that a full table has no room for go in the overflow" {
+  sent = report("a", "stock", List.filled_by(301, n => "\"f{n.zero_pad(3)}\":{n}").join(","))
+  census = census_of(1, [sent])
+  var tables: Tables = Map()
+  grow_to_fit(edit tables, flatten(sent, tables, census).rows)
+  [row] = flatten(sent, tables, census).rows else panic("there are no lists")
+  expect row.fits(tables) and row.overflow?.json() == `{"f300":300}`
+}
+
+test "any report fits after one change to each table, and is rebuilt exactly" (
+  samples_sent: List<Members>,
+) {
+  var tables: Tables = Map(), census = Census.new(each(1, 2))
+  for index, members in samples_sent {
+    sent = samples.generated("{index}", members)
+    census.count(sent)
+    flat = flatten(sent, tables, census)
+    grow_to_fit(edit tables, flat.rows)
+    expect flat.rows.all(row => row.fits(tables))
+
+    rebuilt = rebuild(flat.rows.reversed()) else panic("the rows should make up a report")
+    expect Report.new(sent.id, sent.form, rebuilt).json() == sent.json()
+  }
+}
+
+test "rows whose parent is missing don't make up a report" {
+  sent = report("a", "stock", `"items":[{"lots":[7]}],"n":1`)
+  var rows = flatten(sent, Map(), census_of(1, [sent])).rows
+  _ = rows.remove(each(0, 1))
+  expect rebuild(rows) is none
+}
