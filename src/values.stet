@@ -1,13 +1,7 @@
 // The values that go in columns, the types of those columns, and how a type widens.
 import json
 
-pub table Kind | sql_type: Str {
-  boolean      | "boolean"
-  integer      | "bigint"
-  decimal      | "numeric"
-  text         | "text"
-  json         | "json"
-}
+pub type Kind = boolean | integer | decimal | text | json
 
 // Whether a column of one kind can keep every value of another. A text column can't take a number,
 // since 12 and "12" would then be stored alike.
