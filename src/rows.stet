@@ -7,6 +7,7 @@ import ./values { Value }
 
 // The report itself, or one item of a list in it.
 pub data Row {
+  report_id: Text,
   table: TableKey,
   // Rows are numbered within their report, from 0. A row comes after its parent, and after the
   // earlier items of its list.
@@ -24,17 +25,20 @@ pub type Tables = Map<TableKey, Layout>
 
 // Whether the row's table exists, and has a wide enough column for each of its cells.
 pub fn Row.fits(self, tables: Tables) -> Bool {
-  tables.get(@table) is some(layout)
-    and @cells.all((path, value) => layout.accepts(path, value.kind()))
+  tables.get(@table) is some(layout) and @fits_layout(layout)
+}
+
+pub fn Row.fits_layout(self, layout: Layout) -> Bool {
+  @cells.all((path, value) => layout.accepts(path, value.kind()))
 }
 
 // `strays` are the fields that are in an overflow column because they're still rare.
-pub data Flat { rows: List<Row> = [], strays: Set<Field> = Set() }
+pub data Flat { report_id: Text, rows: List<Row> = [], strays: Set<Field> = Set() }
 
 // A field becomes a cell, and a list becomes child rows, if it has a place in the database or is
 // common enough to be given one. So the rows may not fit until their tables have been changed.
 pub fn flatten(report: Report, tables: Tables, census: Census) -> Flat {
-  var flat = Flat {}
+  var flat = Flat { report_id: report.id }
   flat.add_row(TableKey { form: report.form }, none, report.fields(), tables, census)
   flat
 }
@@ -48,7 +52,7 @@ fn Flat.add_row(
   census: Census,
 ) {
   number = @rows.size
-  @rows.push(Row { table, number, parent })
+  @rows.push(Row { report_id: @report_id, table, number, parent })
   layout = tables.get(table)
   for leaf in fields.leaves(whole) {
     if Value.of(leaf.value) is some(value) and earns_column(table, leaf.path, layout, census) {

@@ -28,6 +28,13 @@ pub Bookkeeping is db.Schema {
         )
         """,
     ),
+    db.step(
+      "reports",
+      """
+        create table loader_reports (id text primary key, form text not null, digest text not null);
+        create table loader_strays (report_id text not null, field text not null)
+        """,
+    ),
   ]
 }
 
@@ -39,14 +46,21 @@ data ColumnEntry is sql.Row { name: Text, path: Text, kind: Text }
 pub fn confirmed_tables() -> Tables {
   db.snapshot(tx => {
     var tables: Tables = Map()
-    for entry in tx.all<TableEntry>("select name, source from loader_tables order by name") {
-      key = json.try_decode<TableKey>(entry.source) else fail damaged(entry.name)
-      tables[key] = read_layout(edit tx, entry.name)
-    }
+    for entry in table_entries(edit tx) { tables[entry.key()] = read_layout(edit tx, entry.name) }
 
     tables
   })
 }
+
+internal fn tables_of_form(edit tx: db.Tx, form: Str) -> List<TableKey> {
+  table_entries(edit tx).map(entry => entry.key()).filter(key => key.form == form)
+}
+
+fn table_entries(edit tx: db.Tx) -> List<TableEntry> {
+  tx.all<TableEntry>("select name, source from loader_tables order by name")
+}
+
+fn TableEntry.key(self) -> TableKey { json.try_decode<TableKey>(@source) else fail damaged(@name) }
 
 // Returns the table as it is now, and keeps it from being changed until the transaction ends.
 internal fn hold_table(edit tx: db.Tx, key: TableKey) -> StoredTable {

@@ -24,45 +24,36 @@ fn real_columns() -> List<Text> {
 }
 
 test "a table is created, widened and read back, and repeating a change does nothing" {
-  test_db.connect(
-    db.all_read_committed(),
-    connection => with db.Pool = db.new_pool(), db.Db = connection {
-      _ = change_table(stock, need(["मात्रा"], :integer))
-      expect real_columns() == ["report_stock.मात्रा bigint"]
-      for kind in [Kind.decimal, :decimal, :integer] {
-        _ = change_table(stock, need(["मात्रा"], kind))
-      }
+  test_db.connect(db.all_read_committed(), connection => with db.Db = connection {
+    _ = change_table(stock, need(["मात्रा"], :integer))
+    expect real_columns() == ["report_stock.मात्रा bigint"]
+    for kind in [Kind.decimal, :decimal, :integer] {
+      _ = change_table(stock, need(["मात्रा"], kind))
+    }
 
-      expect real_columns() == ["report_stock.मात्रा numeric"]
-      layout = change_table(stock, need(["मात्रा"], :text))
-      expect real_columns() == ["report_stock.मात्रा json"]
-      expect confirmed_tables() == Map.of_pairs([(stock, layout)])
-    },
-  )
+    expect real_columns() == ["report_stock.मात्रा numeric"]
+    layout = change_table(stock, need(["मात्रा"], :text))
+    expect real_columns() == ["report_stock.मात्रा json"]
+    expect confirmed_tables() == Map.of_pairs([(stock, layout)])
+  })
 }
 
 test "changes that run at the same time never share a name" {
-  test_db.connect(
-    db.all_read_committed(),
-    connection => with db.Pool = db.new_pool(), db.Db = connection {
-      _ = tasks.all(
-        () => change_table(stock, need(["a", "b"], :text)),
-        () => change_table(stock, need(["a.b"], :text)),
-        () => change_table(TableKey { form: "Stock" }, need(["a.b"], :text)),
-      )
+  test_db.connect(db.all_read_committed(), connection => with db.Db = connection {
+    _ = tasks.all(
+      () => change_table(stock, need(["a", "b"], :text)),
+      () => change_table(stock, need(["a.b"], :text)),
+      () => change_table(TableKey { form: "Stock" }, need(["a.b"], :text)),
+    )
 
-      expect real_columns().size == 3 and confirmed_tables().size == 2
-    },
-  )
+    expect real_columns().size == 3 and confirmed_tables().size == 2
+  })
 }
 
 test "a table doesn't take the name of something else in the database" {
-  test_db.connect(
-    db.all_read_committed(),
-    connection => with db.Pool = db.new_pool(), db.Db = connection {
-      _ = change_table(stock, Needs.new())
-      _ = change_table(stock.child(["pkey"]), need([], :boolean))
-      expect real_columns() == ["report_stock_pkey_2.value boolean"]
-    },
-  )
+  test_db.connect(db.all_read_committed(), connection => with db.Db = connection {
+    _ = change_table(stock, Needs.new())
+    _ = change_table(stock.child(["pkey"]), need([], :boolean))
+    expect real_columns() == ["report_stock_pkey_2.value boolean"]
+  })
 }

@@ -1,0 +1,167 @@
+// Writes reports' rows to Postgres, and reads them back.
+//
+// A report's line in loader_reports is committed together with all its rows. So a report is stored
+// whole or not at all, and one that's sent again is recognized.
+import error
+import json
+import sql
+import server/db
+import ./catalog { StoredTable }
+import ../fields { Field, Sighting }
+import ../layouts { Layout, TableKey }
+import ../reports { Report }
+import ../rows { Parent, Row, rebuild }
+import ../schedule { Ready }
+import ../values
+
+data LedgerEntry is sql.Row { id: Text, form: Text, digest: Text }
+data StrayEntry is sql.Row { report_id: Text, field: Text }
+
+// Loads a batch in one transaction, and returns the lines whose reports are now stored, whether by
+// this call or an earlier one. A line is left out if a different report has its id.
+pub fn load(batch: [Ready]) -> Set<Int> {
+  entries = batch.map(ready => ledger_entry(ready.submission.report))
+  db.transaction(tx => {
+    var new_ids = claim_ids(edit tx, entries)
+    digests = stored_digests(edit tx, entries.map(entry => copy entry.id))
+
+    var stored_lines = Set<Int>(), to_insert = List<read Ready>()
+    for index, ready in batch {
+      entry = entries[index]
+      if digests.get(entry.id) != entry.digest { continue }
+      stored_lines.add(ready.submission.line)
+      if new_ids.swap_remove(entry.id) { to_insert.push(ready) }
+    }
+
+    insert_reports(edit tx, to_insert)
+    stored_lines
+  })
+}
+
+fn ledger_entry(report: Report) -> LedgerEntry {
+  LedgerEntry { id: report.id, form: report.form, digest: report.digest() }
+}
+
+// Returns the ids that no report had. If an id is there twice, the first gets it. Going in order of
+// id keeps two workers from deadlocking.
+fn claim_ids(edit tx: db.Tx, entries: [LedgerEntry]) -> Set<Text> {
+  ids = entries.map(entry => copy entry.id)
+  forms = entries.map(entry => copy entry.form)
+  digests = entries.map(entry => copy entry.digest)
+  claimed = tx.execute_all<Text>("""
+    insert into loader_reports (id, form, digest)
+    select id, form, digest
+    from unnest({ids}::text[], {forms}::text[], {digests}::text[])
+      with ordinality as sent (id, form, digest, place)
+    order by id, place
+    on conflict (id) do nothing returning id
+    """)
+  Set.of(claimed)
+}
+
+fn stored_digests(edit tx: db.Tx, ids: [Text]) -> Map<Text, Text> {
+  stored = tx.all<LedgerEntry>("select * from loader_reports where id = any({ids})")
+  Map.of(stored, entry => (copy entry.id, copy entry.digest))
+}
+
+fn insert_reports(edit tx: db.Tx, batch: [read Ready]) {
+  var rows_by_table = Map<TableKey, List<read Row>>()
+  var stray_ids = List<Text>(), stray_fields = List<Text>()
+  for ready in batch {
+    for row in ready.flat.rows { rows_by_table.get_or_insert(row.table, []).push(row) }
+    for field in ready.flat.strays {
+      stray_ids.push(ready.flat.report_id)
+      stray_fields.push(json.encode(field))
+    }
+  }
+
+  for key, rows in rows_by_table { insert_rows(edit tx, catalog.hold_table(edit tx, key), rows) }
+  tx.execute("""
+    insert into loader_strays (report_id, field)
+    select * from unnest({stray_ids}::text[], {stray_fields}::text[])
+    """)
+}
+
+// Sends one array for each column. Values are encoded for the table as it is now, since another
+// worker may have widened it.
+fn insert_rows(edit tx: db.Tx, table: StoredTable, rows: [read Row]) {
+  error.check(
+    rows.all(row => row.fits_layout(table.layout)),
+    "a confirmed column has been removed or narrowed",
+  )
+
+  var names: List<Sql> = ["_report, _row, _parent, _position, _overflow"]
+  var arrays: List<Sql> = [
+    "{rows.map(row => copy row.report_id)}::text[]",
+    "{rows.map(row => row.number)}::bigint[]",
+    "{rows.map(row => row.parent?.number)}::bigint[]",
+    "{rows.map(row => row.parent?.position)}::bigint[]",
+    "{rows.map(row => row.overflow?.json())}::text[]::json[]",
+  ]
+  for path, column in table.layout.columns {
+    cells = rows.map(row => row.cells.get(path)?.encode(column.kind))
+    if cells.all(cell => cell is none) { continue }
+    names.push(sql.any_name(column.name))
+    arrays.push("{cells}::text[]::{catalog.sql_type(column.kind)}[]")
+  }
+
+  _ = tx.execute_and_count(db.unchecked("""
+    insert into {sql.any_name(table.name)} ({Sql.join(names, ", ")})
+    select * from unnest({Sql.join(arrays, ", ")})
+    """))
+}
+
+// Returns the reports that each stray field has been stored with, so that a restart keeps count.
+pub fn stray_sightings() -> List<Sighting> {
+  db.all<StrayEntry>("select report_id, field from loader_strays").map(entry => {
+    field = json.try_decode<Field>(entry.field) else fail error.other("loader_strays is damaged")
+    Sighting { report_id: entry.report_id, field }
+  })
+}
+
+// The rows that are stored no longer make up the report that was submitted.
+pub data Altered {}
+
+// Rebuilds a report from its rows, or returns none if no report has that id.
+pub fn recover(id: Str) -> Report? {
+  db.transaction(tx => {
+    entry = try tx.one<LedgerEntry>("select * from loader_reports where id = {id}")
+    var found = List<Row>()
+    for key in catalog.tables_of_form(edit tx, entry.form) {
+      found.append(select_rows(edit tx, key, id))
+    }
+
+    report = Report.new(entry.id, entry.form, rebuild(found) else fail Altered {})
+    if report.digest() != entry.digest { fail Altered {} }
+    some(report)
+  })
+}
+
+fn select_rows(edit tx: db.Tx, key: TableKey, id: Str) -> List<Row> {
+  table = catalog.hold_table(edit tx, key)
+  var selected: List<Sql> = ["_row, _parent, _position, _overflow::text"]
+  for _, column in table.layout.columns { selected.push("{sql.any_name(column.name)}::text") }
+
+  query: Sql =
+    "select {Sql.join(selected, ", ")} from {sql.any_name(table.name)} where _report = {id}"
+  tx.raw_rows(db.unchecked(query)).map(stored => decode_row(stored, id, key, table.layout))
+}
+
+// Reads the columns in the order that `select_rows` lists them.
+fn decode_row(stored: db.Row, report_id: Str, table: TableKey, layout: Layout) -> Row {
+  var row = Row { report_id, table, number: stored.int(0) else fail Altered {}, parent: none }
+  if stored.int(1) is some(number) {
+    row.parent = Parent { number, position: stored.int(2) else fail Altered {} }
+  }
+
+  if stored.text(3) is some(rest) {
+    row.overflow = json.Tree.read_json(rest) else fail Altered {}
+  }
+
+  for index, entry in layout.columns.entry_list() {
+    cell = stored.text(4 + index) else continue
+    row.cells[entry.key] = values.decode(cell, entry.value.kind) else fail Altered {}
+  }
+
+  row
+}

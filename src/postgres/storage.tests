@@ -1,0 +1,96 @@
+import fake_net
+import tasks
+import server/test_db
+import ../fields { Census }
+import ../rows { flatten, unmet_needs }
+import ../samples { Atom, Members, report }
+import ../schedule { Submission }
+
+with fake_net.Network = test_db.network(),
+  Net = fake_net.FakeNet {},
+  test_db.TestDb = test_db.new(catalog.Bookkeeping.steps)
+
+// Flattens the reports as lines 1, 2 and so on, and changes the tables to fit them.
+fn prepare(sent: [Report], threshold: fields.Threshold = 1) -> List<Ready> {
+  var census = Census.new(threshold), batch = List<Ready>()
+  for index, one in sent {
+    census.count(one)
+    tables = catalog.confirmed_tables()
+    flat = flatten(one, tables, census)
+    for key, needs in unmet_needs(flat.rows, tables) { _ = catalog.change_table(key, needs) }
+    batch.push(Ready { submission: Submission { line: index + 1, report: one }, flat })
+  }
+
+  batch
+}
+
+test "every kind of value survives its column being widened for every other" {
+  test_db.connect(db.all_read_committed(), connection => with db.Db = connection {
+    var firsts = List<Text>(), seconds = List<Text>()
+    for first in Atom.all {
+      for second in Atom.all {
+        firsts.push("\"{first} then {second}\":{first.source}")
+        seconds.push("\"{first} then {second}\":{second.source}")
+      }
+    }
+
+    sent = [report("a", "stock", firsts.join(",")), report("b", "stock", seconds.join(","))]
+    for one in sent {
+      expect load(prepare([one])).has(1)
+      expect recover(one.id) == one
+    }
+
+    expect recover("a") == sent[0]
+  })
+}
+
+test "awkward text survives a change from text to json" {
+  test_db.connect(db.all_read_committed(), connection => with db.Db = connection {
+    sent = report(
+      "a",
+      "stock",
+      `"notes":["", " ", "NULL", "{a,b}", "\"\\/\n\u0001\u007f\u2028", "औषधि 💊"]`,
+    )
+    _ = load(prepare([sent]))
+    expect recover("a") == sent
+    _ = prepare([report("b", "stock", `"notes":[1]`)])
+    expect recover("a") == sent
+  })
+}
+
+test "any reports are recovered exactly" (first: Members, second: Members) {
+  test_db.connect(db.all_read_committed(), connection => with db.Db = connection {
+    sent = [samples.generated("a", first), samples.generated("b", second)]
+    threshold = each(1, 2)
+    for one in sent { _ = load(prepare([one], threshold)) }
+    for one in sent { expect recover(one.id) == one }
+  })
+}
+
+test "a batch still loads if another worker has widened its columns since" {
+  test_db.connect(db.all_read_committed(), connection => with db.Db = connection {
+    sent = report("a", "stock", `"n":"12"`)
+    batch = prepare([sent])
+    _ = prepare([report("b", "stock", `"n":12`)])
+    expect load(batch).has(1) and recover("a") == sent
+  })
+}
+
+test "a report is stored once, and a different one can't take its id" {
+  test_db.connect(db.all_read_committed(), connection => with db.Db = connection {
+    sent = report("a", "stock", `"n":1`)
+    batch = prepare([sent, report("a", "stock", `"n":2`), sent], 2)
+    for lines in tasks.map_index(3, _ => load(batch)) { expect lines.keys() == [1, 3] }
+    expect recover("a") == sent and recover("b") is none
+    expect stray_sightings()
+      == [Sighting { report_id: "a", field: :value(TableKey { form: "stock" }, ["n"]) }]
+  })
+}
+
+test "rows that someone has changed aren't passed off as the report" {
+  test_db.connect(db.all_read_committed(), connection => with db.Db = connection {
+    _ = load(prepare([report("a", "stock", `"items":[1,2]`)]))
+    _ = db.execute(db.unchecked("delete from report_stock_items where value = 2"))
+    expect recover("a") fails Altered {}
+  })
+}
