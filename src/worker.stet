@@ -1,0 +1,117 @@
+// Runs the worker's tasks side by side: one reads reports, one loads batches, and several change
+// tables. They share one Schedule, which makes the decisions.
+import io
+import queue
+import tasks
+import ./answers { Answer, Status }
+import ./reports
+import ./schedule { Change, Ready, Schedule, Submission, max_changes }
+import ./warehouse { Rejected, Warehouse }
+
+shared port Work = Schedule {
+  add,
+  end_input,
+  mark_answered,
+  has_room,
+  is_finished,
+  has_urgent_work,
+  next_batch,
+  start_change,
+  confirm_change,
+  abandon_change,
+}
+
+// Wake this after each edit of the schedule that another task may be waiting for.
+const work_changed = tasks.Notify.new()
+
+shared port StartedChanges = queue.Queue<Change> { handle }
+
+fn started_changes(take request: queue.Request<Change>) -> queue.Response<Change> {
+  StartedChanges.handle(request)
+}
+
+// Returns once the input has ended and every report in it has been answered.
+pub fn run(edit input: io.Reader, take plan: Schedule, batch_every: Duration) {
+  with Work = plan, StartedChanges = queue.Queue<Change>.new(max_changes) {
+    _ = tasks.all(
+      () => read_reports(edit input),
+      () => load_batches(batch_every),
+      () => tasks.each_index(max_changes, _ => change_tables()),
+    )
+  }
+}
+
+fn read_reports(edit input: io.Reader) {
+  var line = 0
+  while work_changed.wait_until(forever, () => Work.has_room())
+      and input.read_line() is some(bytes) {
+    line += 1
+    if not bytes.trim().is_empty() { submit(line, bytes) }
+  }
+
+  Work.end_input()
+  work_changed.wake_all()
+}
+
+fn submit(line: Int, bytes: [u8]) {
+  report = reports.parse(bytes) catch e {
+    return answers.send([Answer { line, id: none, status: :refused, reason: e.reason }])
+  }
+
+  Work.add(Submission { line, report })
+  work_changed.wake_all()
+}
+
+fn load_batches(batch_every: Duration) {
+  while not Work.is_finished() {
+    _ = work_changed.wait_until(batch_every, () => Work.has_urgent_work() or Work.is_finished())
+    if tasks.is_canceled() { fail warehouse.Canceled {} }
+
+    batch = Work.next_batch(Clock.monotonic())
+    work_changed.wake_all()
+    if not batch.is_empty() { load_batch(batch) }
+
+    // Changes start only between batches, so that no batch is ever stuck behind one.
+    while Work.start_change(Clock.monotonic()) is some(change) {
+      if not queue.put(started_changes, change) { fail warehouse.Canceled {} }
+    }
+  }
+
+  queue.close(started_changes)
+}
+
+fn load_batch(batch: [Ready]) {
+  stored_lines = warehouse.load(batch) catch Rejected(e) {
+    return settle(batch.map(ready => copy ready.submission), :failed, e.reason)
+  }
+
+  submissions = batch.map(ready => copy ready.submission)
+  settle(submissions.filter(one => stored_lines.has(one.line)), :stored)
+  settle(
+    submissions.filter(one => not stored_lines.has(one.line)),
+    :refused,
+    "a different report has this id",
+  )
+}
+
+fn change_tables() {
+  while queue.pop(started_changes) is :ok(change) {
+    change_table(change)
+    work_changed.wake_all()
+  }
+}
+
+fn change_table(take change: Change) {
+  layout = warehouse.change_table(change.table, change.needs) catch Rejected(e) {
+    Work.abandon_change(change)
+    return settle(change.parked, :failed, "its table change failed: {e.reason}")
+  }
+
+  Work.confirm_change(change, layout)
+}
+
+fn settle(submissions: [Submission], status: Status, reason: Text? = none) {
+  answers.send(submissions.map(one => Answer { line: one.line, id: one.report.id, status, reason }))
+  for one in submissions { Work.mark_answered(one.report) }
+  work_changed.wake_all()
+}
