@@ -13,7 +13,8 @@ import ./worker
 
 // Loads changing field reports into the Postgres database at DATABASE_URL.
 type Command =
-  | load(Load)  // load reports, one JSON object to a line, and print an answer for each
+  | load(Load)         // load reports, one JSON object to a line, and print an answer for each
+  | recover(ids: Ids)  // print stored reports, rebuilt from their rows
 
 data Load {
   file: cli.File?,             // read this in place of standard input
@@ -22,6 +23,7 @@ data Load {
   common: Threshold = 3,       // a field gets a column once it's been in N reports
 }
 
+type Ids = List<Text> where it.size > 0
 type Interval = Duration where it > 0s
 
 Command is cli.Cli
@@ -46,9 +48,29 @@ fn load(options: Load) -> u8 {
   }
 }
 
+fn recover(ids: [Text]) -> u8 {
+  var exit_code: u8 = 0
+  with db.Db = provider.open() {
+    for id in ids {
+      report = storage.recover(id) catch storage.Altered(_) {
+        exit_code = io.report(1, "loader: the rows of {id} have been changed since it was stored")
+        continue
+      }
+
+      match report {
+        some(found) => io.write_stdout(found.json() + "\n")
+        none => exit_code = io.report(1, "loader: no report has the id {id}")
+      }
+    }
+  }
+
+  exit_code
+}
+
 fn run(command: Command) -> u8 {
   match command {
     :load(options) => load(options)
+    :recover(ids) => recover(ids)
   }
 }
 

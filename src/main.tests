@@ -1,5 +1,6 @@
 // These tests run the real main on a simulated machine, beside a real Postgres.
 import sql
+import tasks
 import server/scenarios {
   CommandResult, becomes_true, consistently, run_command, set_peer, start_command,
 }
@@ -14,6 +15,10 @@ fn with_loader(scene: fn()) {
 
 fn select(query: Sql) -> List<Text> {
   test_db.rows(query).map(row => row.map(cell => copy (cell else "-")).join(" "))
+}
+
+fn execute(statement: Sql) {
+  with db.Db = test_db.of_scene() { _ = db.execute(db.unchecked(statement)) }
 }
 
 fn stored(number: Int, id: Str) -> Text {
@@ -91,5 +96,58 @@ test "it exits with 2 if it can't start, or can't answer" {
     loader.close_output()
     loader.type_text(line("a", "stock", `"n":1`) + "\n")
     expect loader.wait_for_exit(1m) == 2
+  })
+}
+
+test "recover gives back each value as it was sent, after its column has widened twice" {
+  with_loader(() => {
+    sent: List<Text> = [
+      `{"form":"stock","id":"a","qty":12}`,
+      `{"form":"stock","id":"b","qty":12.0}`,
+      `{"form":"stock","id":"c","qty":"12"}`,
+      `{"form":"stock","id":"d","qty":null}`,
+      `{"form":"stock","id":"e"}`,
+    ]
+    for one in sent { expect run_command("load --common 1", one).exit_code == 0 }
+    expect run_command("recover a b c d e") == CommandResult { stdout: sent.join("\n") + "\n" }
+  })
+}
+
+test "recover says which reports are missing or altered" {
+  with_loader(() => {
+    _ = run_command("load --common 1", line("a", "stock", `"n":1`))
+    execute("update report_stock set n = 2")
+    result = run_command("recover a b")
+    expect result.exit_code == 1 and result.stdout == ""
+    expect result.stderr.lines() == [
+      "loader: the rows of a have been changed since it was stored",
+      "loader: no report has the id b",
+    ]
+  })
+}
+
+test "two workers at once agree on the tables, and store each report once" {
+  with_loader(() => {
+    shared_report = `{"form":"stock","id":"c","items":[1]}`
+    own: List<Text> = [
+      `{"a":{"b":1},"form":"stock","id":"a","n":"1"}`,
+      `{"a_b":2,"form":"stock","id":"b","n":1}`,
+    ]
+    results = tasks.map(own, one => run_command("load --common 1", "{one}\n{shared_report}"))
+    expect results.all(result => result.exit_code == 0)
+    expect run_command("recover a b c").stdout == "{own[0]}\n{own[1]}\n{shared_report}\n"
+  })
+}
+
+test "whatever fails, an acknowledged report is there, and sending everything again is safe" {
+  with_loader(() => {
+    first = `{"form":"stock","id":"a","n":1}` + "\n"
+    second = `{"form":"stock","id":"b","items":[1,2],"n":"one"}` + "\n"
+    _ = run_command("load --common 1", first)
+    printed = simulate(() => run_command("load --common 1", second).stdout)
+    if printed.contains("stored") { expect run_command("recover b").stdout == second }
+
+    expect run_command("load --common 1", first + second).exit_code == 0
+    expect run_command("recover a b").stdout == first + second
   })
 }

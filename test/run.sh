@@ -5,3 +5,4 @@ set -eu
 echo '{"form":"stock","id":"a","items":[{"qty":1.50}]}' > reports
 "$PROGRAM" load --common 1 reports > answers
 echo '{"line":1,"id":"a","status":"stored"}' | diff - answers
+"$PROGRAM" recover a | diff reports -
