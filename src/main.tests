@@ -151,3 +151,21 @@ test "whatever fails, an acknowledged report is there, and sending everything ag
     expect run_command("recover a b").stdout == first + second
   })
 }
+
+test "if a view blocks a change, only the reports that needed it fail" {
+  with_loader(() => {
+    _ = run_command("load --common 1", line("a", "stock", `"n":1`))
+    execute("create view totals as select sum(n) from report_stock")
+    input = line("b", "stock", `"n":1.5`) + "\n" + line("c", "stock", `"n":2`)
+    result = run_command("load", input)
+    expect result.exit_code == 1
+    expect result.stdout.lines() == [
+      `{"line":2,"id":"c","status":"stored"}`,
+      `{"line":1,"id":"b","status":"failed","reason":"its table change failed: the database rejected it with SQLSTATE 0A000"}`,
+    ]
+
+    execute("drop view totals")
+    expect run_command("load", input).exit_code == 0
+    expect select("select n from report_stock order by _report") == ["1", "1.5", "2"]
+  })
+}

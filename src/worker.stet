@@ -81,14 +81,21 @@ fn load_batches(batch_every: Duration) {
 }
 
 fn load_batch(batch: [Ready]) {
-  stored_lines = warehouse.load(batch) catch Rejected(e) {
-    return settle(batch.map(ready => copy ready.submission), :failed, e.reason)
-  }
+  deliver(batch) catch Rejected(e) {
+    if batch is [only] { return settle([only.submission], :failed, e.reason) }
 
-  submissions = batch.map(ready => copy ready.submission)
-  settle(submissions.filter(one => stored_lines.has(one.line)), :stored)
+    // Halving finds the reports that the database won't take, and lets the others through.
+    load_batch(batch[..batch.size / 2])
+    load_batch(batch[batch.size / 2..])
+  }
+}
+
+fn deliver(batch: [Ready]) {
+  stored_lines = warehouse.load(batch)
+  sent = batch.map(ready => copy ready.submission)
+  settle(sent.filter(one => stored_lines.has(one.line)), :stored)
   settle(
-    submissions.filter(one => not stored_lines.has(one.line)),
+    sent.filter(one => not stored_lines.has(one.line)),
     :refused,
     "a different report has this id",
   )

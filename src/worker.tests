@@ -54,6 +54,7 @@ SlowWarehouse is Warehouse {
     Fake.check_rows(batch)
     _ = tasks.sleep(200ms)
     Fake.check_rows(batch)
+    if batch.any(ready => ready.submission.report.id == "poison") { return :rejected("no") }
     Fake.commit(batch)
     :landed(Set.of(batch.map(ready => ready.submission.line)))
   }
@@ -116,5 +117,15 @@ test "tables change at the same time, and a report waits for all of its own" {
     })
 
     expect Fake.history() == ["change stock", "change stock", "change stock", "load a"]
+  })
+}
+
+test "a report that the database rejects doesn't take its batch with it" {
+  with_worker(worker => {
+    for id in ["a", "b", "poison", "c"] { send(worker, id, "stock", `"n":1`) }
+    worker.close_input()
+    expect worker.wait_for_exit(2m) == 0
+    expect has_answer(worker, "poison", :failed) and worker.stdout().lines().size == 4
+    expect Fake.history() == ["change stock", "load a b", "load c"]
   })
 }
