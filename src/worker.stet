@@ -2,6 +2,7 @@
 // tables. They share one Schedule, which makes the decisions.
 import io
 import queue
+import sockets
 import tasks
 import ./answers { Answer, Status }
 import ./reports
@@ -30,32 +31,57 @@ fn started_changes(take request: queue.Request<Change>) -> queue.Response<Change
   StartedChanges.handle(request)
 }
 
-// Returns once the input has ended and every report in it has been answered.
+// Returns once the input has ended and every report that was read has been answered. If the input
+// can't be read, this fails only after that too.
 pub fn run(edit input: io.Reader, take plan: Schedule, batch_every: Duration) {
   with Work = plan, StartedChanges = queue.Queue<Change>.new(max_changes) {
-    _ = tasks.all(
-      () => read_reports(edit input),
+    (input_error, _, _) = tasks.all(
+      () => receive(edit input),
       () => load_batches(batch_every),
       () => tasks.each_index(max_changes, _ => change_tables()),
     )
+    if input_error is some(e) { fail e }
   }
 }
 
-fn read_reports(edit input: io.Reader) {
-  var line = 0
-  while work_changed.wait_until(forever, () => Work.has_room())
-      and input.read_line() is some(bytes) {
-    line += 1
-    if not bytes.trim().is_empty() { submit(line, bytes) }
+// A signal ends only the input, and the other tasks finish their work. One that comes later ends
+// the program, which is safe at any point.
+fn receive(edit input: io.Reader) -> io.Error? {
+  (input_error, signal) = sockets.until_signal([:int, :term], forever, () => {
+    read_reports(edit input) catch e {
+      return if e.reason is :canceled { none } else { some(e) }
+    }
+
+    none
+  })
+
+  if signal is not none {
+    Log.line("loader: finishing the reports that have been read")
   }
 
   Work.end_input()
   work_changed.wake_all()
+  input_error
+}
+
+fn read_reports(edit input: io.Reader) {
+  var line = 0
+  while wait_for_room() and input.read_line() is some(bytes) {
+    line += 1
+    if not bytes.trim().is_empty() { submit(line, bytes) }
+  }
+}
+
+// Returns false if the task is canceled. Reading a file never waits, so this also gives the other
+// tasks their turn.
+fn wait_for_room() -> Bool {
+  tasks.yield_now() and work_changed.wait_until(forever, () => Work.has_room())
 }
 
 fn submit(line: Int, bytes: [u8]) {
   report = reports.parse(bytes) catch e {
-    return answers.send([Answer { line, id: none, status: :refused, reason: e.reason }])
+    refusal = Answer { line, id: none, status: :refused, reason: e.reason }
+    return tasks.uncanceled(forever, () => answers.send([refusal]))
   }
 
   Work.add(Submission { line, report })

@@ -129,3 +129,26 @@ test "a report that the database rejects doesn't take its batch with it" {
     expect Fake.history() == ["change stock", "load a b", "load c"]
   })
 }
+
+test "a signal ends the input, and parked reports are still loaded" {
+  with_worker(worker => {
+    send(worker, "a", "stock", `"n":1`)
+    worker.type_text(`{"id":"unfinished"`)
+    wait(2s)
+    worker.signal(each(:term, :int))
+    expect worker.wait_for_exit(2m) == 0
+    expect has_answer(worker, "a", :stored) and worker.stdout().lines().size == 1
+  })
+}
+
+test "a second signal stops the worker at once" {
+  with_worker(worker => {
+    send(worker, "a", "stock", `"n":1`)
+    for _ in 0..2 {
+      wait(2s)
+      worker.signal(:term)
+    }
+
+    expect worker.wait_for_exit(1s) == 143 and worker.stdout() == ""
+  })
+}
