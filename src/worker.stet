@@ -34,6 +34,17 @@ fn started_changes(take request: queue.Request<Change>) -> queue.Response<Change
 // Returns once the input has ended and every report that was read has been answered. If the input
 // can't be read, this fails only after that too.
 pub fn run(edit input: io.Reader, take plan: Schedule, batch_every: Duration) {
+  // A line is acknowledged only after the database has said that its report is stored.
+  claim before answers.send(sent) {
+    every answer in sent {
+      if answer.status == :stored {
+        any Warehouse.load(_) returned outcome {
+          outcome is :landed(lines) and lines.has(answer.line)
+        }
+      }
+    }
+  }
+
   with Work = plan, StartedChanges = queue.Queue<Change>.new(max_changes) {
     (input_error, _, _) = tasks.all(
       () => receive(edit input),
