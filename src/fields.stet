@@ -24,7 +24,7 @@ pub fn leaves(value: json.Tree, path: FieldPath = []) -> List<Leaf> {
 // Something that can earn a place in the database. A value earns a column, and a list earns a
 // table.
 pub type Field = value(TableKey, FieldPath) | list(TableKey)
-pub Field is Json
+pub Field is Json { is_saved = true }
 
 // Adds the fields of a row of `table` to `found`, with those of the rows below it.
 fn find_in_row(table: TableKey, value: json.Tree, edit found: Set<Field>) {

@@ -9,7 +9,8 @@ pub type FieldPath = List<Text>
 
 // A form has a parent table, whose `lists` is empty, and a child table for each list in it. `lists`
 // has the path of each list on the way down.
-pub data TableKey is Json { form: Text, lists: List<FieldPath> = [] }
+pub data TableKey { form: Text, lists: List<FieldPath> = [] }
+pub TableKey is Json { is_saved = true }
 
 pub fn TableKey.child(self, path: FieldPath) -> TableKey {
   TableKey { form: @form, lists: @lists + [path] }
