@@ -37,6 +37,8 @@ pub fn find_in_leaf(table: TableKey, leaf: Leaf, edit found: Set<Field>) {
     :list(items) if not items.is_empty() => {
       child = table.child(leaf.path)
       found.add(:list(child))
+
+      // allow(deep-input): reports.parse limits the nesting.
       for item in items { find_in_row(child, item, edit found) }
     }
     // These don't say what type of column they'd need.

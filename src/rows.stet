@@ -61,6 +61,7 @@ fn Flat.add_row(
         and not items.is_empty()
         and earns_table(table.child(leaf.path), tables, census) {
       for position, item in items {
+        // allow(deep-input): reports.parse limits the nesting.
         @add_row(table.child(leaf.path), Parent { number, position }, item, tables, census)
       }
     } else {

@@ -122,6 +122,7 @@ fn load_batch(batch: [Ready]) {
     if batch is [only] { return settle([only.submission], :failed, e.reason) }
 
     // Halving finds the reports that the database won't take, and lets the others through.
+    // allow(deep-input): each level halves the batch.
     load_batch(batch[..batch.size / 2])
     load_batch(batch[batch.size / 2..])
   }
