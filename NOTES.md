@@ -3,6 +3,7 @@
 ## Open questions
 - The spec names no database and no way for reports to arrive. The worker loads into Postgres, reads one JSON report from each line of its input, and acknowledges on its output.
 - The spec doesn't say how rare a stray field is. A field is a stray until it has been in three different reports, and `--common` changes that.
+- Should a stray's earlier values move when it becomes common? They stay in the overflow, so a query on the new column alone misses them.
 - Does "exactly" cover how the JSON was laid out? Here it covers every name, type, digit and character, and the order of lists. It doesn't cover spacing, the choice of escapes or the order of an object's members.
 
 ## Rules that must always hold
@@ -12,3 +13,19 @@
 4. Two different field paths never end up in the same column.
 5. A report is acknowledged only once all its rows have landed, and sending it again never stores it twice.
 6. A table change holds up only the reports that have rows for that table.
+
+## Other rules that a user would notice
+- A list is a stray too until it's common, and only then gets a child table.
+- `null`, `{}` and `[]` always go in the overflow, and don't make a field common. An SQL null just means that the column has no value for that row.
+- A number with an exponent, a negative zero, a number of over 16,383 characters and a text with a NUL need a `json` column, since Postgres's other types would alter or reject them.
+- A table has at most 300 field columns, so that any row fits in a Postgres page. Further fields go in the overflow.
+- A name keeps only ASCII letters, digits and Devanagari, and is cut to 52 bytes. If it's taken, it gets `_2`, `_3` and so on.
+- A report is refused if it repeats a name in an object, has half of a surrogate pair, or nests more than 100 levels. Its id and form have to be strings of 1 to 2,000 bytes with no NUL.
+- Blank lines are counted but not answered. A line that isn't a valid report is answered without an id.
+- Ids are shared by all forms. Of two different reports with one id, the first to land keeps it, which may be the later line if the earlier was parked. The other may already have caused a table change.
+- A batch goes early once 1 MB of reports is queued. The input pauses while 256 MB is unanswered. While it's paused or after it ends, batches and changes don't wait for their timers.
+- Up to eight tables change at once, so `SQL_POOL`, if it's set, should be at least 9.
+- While the database is down or its disk is full, the worker keeps trying, and acknowledges nothing.
+- If the database rejects a change, every report that was parked for that change is answered `failed`.
+- SIGTERM or Ctrl-C ends the input, and the worker finishes the reports that it has taken. Once the input has ended, a signal stops it at once.
+- Several workers may share a database, but one's batch may then wait for another's table change.
