@@ -49,7 +49,7 @@ A column is `boolean`, `bigint`, `numeric`, `text` or `json`. A `bigint` widens 
 - When a table's layout grows, no column is dropped, renamed or narrowed, and whatever fitted still fits. Each field that was asked for then fits, unless the table is full.
 - No layout gives two field paths the same column.
 - A value that's encoded for a wide enough column decodes to the same value. That's still so after the column widens, given our description of how Postgres converts it.
-- Every row in a batch fits its table's confirmed layout, and its table isn't changing when the batch is made. A report is parked exactly when one of its rows fails that test.
+- Every row in a batch fits its table's confirmed layout, and its table isn't changing when the batch is made. The decision to park a report follows that same test, and nothing else. That a parked report comes back is only tested.
 - The worker answers `stored` for a line only after a load has returned that line as stored.
 
 ## What's only tested
