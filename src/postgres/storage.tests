@@ -76,6 +76,78 @@ test "a batch still loads if another worker has widened its columns since" {
   })
 }
 
+// Runs a statement in a transaction that keeps its locks for two seconds.
+fn hold_locks_of(statement: Sql) {
+  db.transaction_no_retry(tx => {
+    _ = tx.execute_and_count(db.unchecked(statement))
+    wait(2s)
+  })
+}
+
+fn wait(time: Duration) { _ = tasks.sleep(time) }
+
+test "a load or a recovery that meets another worker's change uses the widened columns" {
+  test_db.connect(db.all_read_committed(), connection => with db.Db = connection {
+    (stored, sent) = (report("a", "stock", `"n":"11"`), report("b", "stock", `"n":"12"`))
+    _ = load(prepare([stored]))
+    batch = prepare([sent])
+
+    // The lock stops the change halfway, and the other two begin before it can go on.
+    (_, _, lines, recovered) = tasks.all(
+      () => hold_locks_of("lock table report_stock in access share mode"),
+      () => {
+        wait(500ms)
+        prepare([report("c", "stock", `"n":13`)])
+      },
+      () => {
+        wait(1s)
+        load(batch)
+      },
+      () => {
+        wait(1s)
+        recover("a")
+      },
+    )
+    expect lines.has(1) and recovered == stored and recover("b") == sent
+  })
+}
+
+// Two batches that each held an id while they waited for the other's would deadlock.
+test "a batch that waits for an id holds none that sorts after it" {
+  test_db.connect(db.all_read_committed(), connection => with db.Db = connection {
+    (early, late) = (report("a", "stock", `"n":1`), report("z", "stock", `"n":2`))
+    (both, only_late) = (prepare([late, early]), prepare([late]))
+    began = Clock.monotonic()
+    (_, lines, late_took) = tasks.all(
+      () => hold_locks_of("insert into loader_reports values ('a', 'stock', 'another digest')"),
+      () => {
+        wait(500ms)
+        load(both)
+      },
+      () => {
+        wait(1s)
+        _ = load(only_late)
+        Clock.monotonic() - began
+      },
+    )
+    expect late_took < 2s and lines.keys() == [1] and recover("z") == late
+  })
+}
+
+test "nothing of a batch is stored if one of its cells has no column, or too narrow a one" {
+  test_db.connect(db.all_read_committed(), connection => with db.Db = connection {
+    fitting = prepare([report("a", "stock", `"n":1`)])
+    unfit = report("b", "stock", each(`"n":2,"lot":"x"`, `"n":2.0`))
+    var census = Census.new(1)
+    census.count(unfit)
+    flat = flatten(unfit, catalog.confirmed_tables(), census)
+    batch = fitting + [Ready { submission: Submission { line: 2, report: unfit }, flat }]
+
+    expect load(batch) fails error.Error { .. }
+    expect recover("a") is none and recover("b") is none
+  })
+}
+
 test "a report is stored once, and a different one can't take its id" {
   test_db.connect(db.all_read_committed(), connection => with db.Db = connection {
     sent = report("a", "stock", `"n":1`)
