@@ -22,8 +22,12 @@ pub data Column { name: Text, kind: Kind }
 // of line. With this many columns any row fits, and further fields go in the overflow column.
 pub const max_columns = 300
 
-// Every Postgres table has these already.
-const system_columns: List<Text> = ["tableoid", "xmin", "cmin", "xmax", "cmax", "ctid"]
+// Every report table has these columns already. The first six are Postgres's, and the rest are the
+// loader's own.
+pub const reserved_names: List<Text> = [
+  "tableoid", "xmin", "cmin", "xmax", "cmax", "ctid",
+  "_report", "_row", "_parent", "_position", "_overflow",
+]
 
 // The fields that one change has to make room for, each with the kind that it needs.
 pub type Needs { pub readonly kinds: Map<FieldPath, Kind> = Map() }
@@ -39,6 +43,10 @@ pub type Layout { pub readonly columns: Map<FieldPath, Column> = Map() }
   // Two different paths never have the same column.
   claim every path, column in @columns {
     every other_path, other in @columns { path == other_path or column.name != other.name }
+  }
+  // Nor can they come to share one in Postgres, or share one with the loader.
+  claim every _, column in @columns {
+    column.name.size <= 63 and not reserved_names.has(column.name)
   }
   // A column is never dropped, renamed or narrowed.
   claim every method { @extends(old self) }
@@ -66,18 +74,25 @@ pub fn Layout.has_room_for(self, path: FieldPath) -> Bool {
   @columns.has(path) or @columns.size < max_columns
 }
 
-fn Layout.has_name(self, name: Str) -> Bool { @columns.any((_, column) => column.name == name) }
+fn Layout.is_free(self, name: Str) -> Bool {
+  not reserved_names.has(name) and @columns.all((_, column) => column.name != name)
+}
 
-// Returns false, and adds nothing, if the path or the name already has a column.
+// Returns false, and adds nothing, if the path already has a column, or the name can't be used.
 pub fn Layout.add(edit self, path: FieldPath, column: Column) -> Bool {
-  if @columns.has(path) or @has_name(column.name) { return false }
+  if @columns.has(path) or not @is_free(column.name) or not names.is_kept_whole(column.name) {
+    return false
+  }
+
   @columns[path] = column
   true
 }
 
 // Adds and widens columns to meet these needs, as far as the table has room.
 pub fn Layout.grow(edit self, needs: Needs) {
-  claim every path, kind in needs.kinds { @accepts(path, kind) or not @has_room_for(path) }
+  claim every path, kind in needs.kinds {
+    @accepts(path, kind) or (not @columns.has(path) and @columns.size >= 300)
+  }
 
   for path, kind in needs.kinds { @make_room(path, kind) }
 }
@@ -91,13 +106,13 @@ fn Layout.make_room(edit self, path: FieldPath, kind: Kind) {
 }
 
 fn Layout.free_name(self, path: FieldPath) -> Text {
-  claim not @has_name(result)
+  claim @is_free(result) and names.is_kept_whole(result)
 
   stem = names.stem(path)
-  var attempt = 1
+  var attempt: u32 = 1
   loop {
     name = names.candidate(stem, attempt)
-    if not @has_name(name) and not system_columns.has(name) { return name }
+    if @is_free(name) { return name }
     attempt += 1
   }
 }

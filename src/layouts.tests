@@ -42,6 +42,12 @@ test "a catalog can't give a path two columns, or a column two paths" {
   expect not layout.add(["b"], Column { name: "a", kind: :text })
 }
 
+test "a catalog can't give a field one of the loader's columns, or a name that Postgres would cut" {
+  var layout = Layout.new()
+  expect not layout.add(["a"], Column { name: each("_row", "xmin", "a".repeat(64)), kind: :text })
+  expect layout.add(["a"], Column { name: "a".repeat(63), kind: :text })
+}
+
 test "a full table takes no more columns, but still widens" {
   var layout = Layout.new()
   layout.grow(needs_of(List.filled_by(301, n => (["f{n}"], :integer))))

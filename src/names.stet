@@ -1,7 +1,10 @@
 // Readable SQL names for tables and columns. A name is only a label: the catalog records which
 // field it stands for, so nothing is ever worked out from one.
 
-// Postgres keeps 63 bytes of a name, and the rest of those are left for a number.
+// Postgres cuts a name at 63 bytes, so two longer ones could turn out to be the same.
+pub fn is_kept_whole(name: Str) -> Bool { name.size <= 63 }
+
+// This leaves room for an underscore and the ten digits that an attempt can have.
 const max_stem_bytes = 52
 
 // Joins words in lower case with underscores, keeping only ASCII letters, digits and Devanagari.
@@ -17,7 +20,9 @@ pub fn stem(words: [Text]) -> Text {
 }
 
 // Returns the name to try at each attempt: stem, stem_2, stem_3 and so on.
-pub fn candidate(stem: Str, attempt: Int) -> Text {
+pub fn candidate(stem: Str, attempt: u32) -> Text {
+  claim if stem.size <= max_stem_bytes { is_kept_whole(result) }
+
   if attempt == 1 { stem } else { "{stem}_{attempt}" }
 }
 

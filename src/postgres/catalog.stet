@@ -125,10 +125,12 @@ fn create_table(edit tx: db.Tx, key: TableKey) -> Text {
 }
 
 fn free_table_name(edit tx: db.Tx, key: TableKey) -> Text {
+  claim if succeeds { result.size <= 63 }
+
   var words: List<Text> = ["report", key.form]
   for path in key.lists { words.extend(path) }
 
-  var attempt = 1
+  var attempt: u32 = 1
   loop {
     name = names.candidate(names.stem(words), attempt)
     is_free = tx.one<Bool>("select to_regclass({name}) is null and to_regtype({name}) is null")

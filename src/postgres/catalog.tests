@@ -57,3 +57,27 @@ test "a table doesn't take the name of something else in the database" {
     expect real_columns() == ["report_stock_pkey_2.value boolean"]
   })
 }
+
+test "the reserved names are just the columns that a new table has" {
+  test_db.connect(db.all_read_committed(), connection => with db.Db = connection {
+    _ = change_table(stock, Needs.new())
+    real = db.all<Text>(
+      "select attname::text from pg_attribute where attrelid = to_regclass('report_stock')"
+    )
+    expect real.sorted() == layouts.reserved_names.sorted()
+  })
+}
+
+test "names that differ only past their 63rd byte get their own tables and columns" {
+  test_db.connect(db.all_read_committed(), connection => with db.Db = connection {
+    long = each("a", "क").repeat(70)
+    for form in ["{long}1", "{long}2"] {
+      for field in ["{long}1", "{long}2"] {
+        _ = change_table(TableKey { form }, need([field], :text))
+      }
+    }
+
+    recorded = db.all<Text>("select table_name || '.' || name || ' text' from loader_columns")
+    expect recorded.size == 4 and recorded.sorted() == real_columns().sorted()
+  })
+}
