@@ -27,5 +27,6 @@
 - Up to eight tables change at once, so `SQL_POOL`, if it's set, should be at least 9.
 - While the database is down or its disk is full, the worker keeps trying, and acknowledges nothing.
 - If the database rejects a change, every report that was parked for that change is answered `failed`.
+- If someone removes or narrows a column in the catalog while a worker runs, the reports that need that column, or a change to its table, are answered `failed` until the worker is restarted.
 - SIGTERM or Ctrl-C ends the input, and the worker finishes the reports that it has taken. Once the input has ended, a signal stops it at once.
 - Several workers may share a database, but one's batch may then wait for another's table change.

@@ -57,6 +57,14 @@ pub spec fn Layout.extends(self, earlier: Layout) -> Bool {
   }
 }
 
+pub fn Layout.can_replace(self, earlier: Layout) -> Bool {
+  claim result == @extends(earlier)
+
+  earlier.columns.all((path, was) => {
+    @columns.get(path) is some(now) and now.name == was.name and holds(now.kind, was.kind)
+  })
+}
+
 // Whatever a table accepted before a change, it accepts afterward.
 pub proof fn what_fitted_still_fits(earlier: Layout, later: Layout, path: FieldPath, kind: Kind) {
   require later.extends(earlier) and earlier.accepts(path, kind)

@@ -169,3 +169,23 @@ test "if a view blocks a change, only the reports that needed it fail" {
     expect select("select n from report_stock order by _report") == ["1", "1.5", "2"]
   })
 }
+
+test "a worker won't go on with a table that has lost a column since it was confirmed" {
+  with_loader(() => {
+    loader = start_command("load --common 1")
+    loader.type_text(line("a", "stock", `"n":1`) + "\n")
+    expect becomes_true(20s, () => loader.stdout() == stored(1, "a"))
+
+    execute("alter table report_stock drop column n")
+    execute("delete from loader_columns")
+    second = line("b", "stock", `"lot":"x"`)
+    loader.type_text(second + "\n")
+    loader.close_input()
+    expect loader.wait_for_exit(1m) == 1
+    expect loader.stdout().lines()[1..] == [
+      `{"line":2,"id":"b","status":"failed","reason":"its table change failed: a confirmed column has been removed or narrowed"}`,
+    ]
+
+    expect run_command("load --common 1", second).stdout == stored(1, "b")
+  })
+}

@@ -42,6 +42,10 @@ pub type Schedule {
   unanswered_bytes: Int = 0,
   has_input_ended: Bool = false,
 }
+  // No confirmed table is forgotten, and none of its columns is dropped, renamed or narrowed.
+  claim every method {
+    every table, was in old @tables { @tables.get(table) is some(now) and now.extends(was) }
+  }
 
 pub fn Schedule.new(limits: Limits, take tables: Tables, take census: Census) -> Schedule {
   Schedule { limits, tables, census }
@@ -156,10 +160,22 @@ pub fn Schedule.start_change(edit self, now: MonotonicTime) -> Change? {
   change
 }
 
-pub fn Schedule.confirm_change(edit self, take change: Change, take layout: Layout) {
+// Returns false, and does nothing, if the layout has lost something that the table had. That takes
+// someone editing the catalog, or restoring an older database.
+pub fn Schedule.confirm_change(edit self, change: Change, layout: Layout) -> Bool {
+  claim result
+    == if (old @tables).get(change.table) is some(was) { layout.extends(was) } else { true }
+  claim if result {
+    identical(@tables.get(change.table), some(layout))
+  } else {
+    identical(self, old self)
+  }
+
+  if @tables.get(change.table) is some(was) and not layout.can_replace(was) { return false }
   @tables[change.table] = layout
   @reopen(change.table)
   @requeue(change.parked)
+  true
 }
 
 // Reopens the table as it was. The caller has to answer the reports that are parked in the change.

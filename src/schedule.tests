@@ -1,4 +1,5 @@
 import ./samples { Members }
+import ./values
 
 // Drives a schedule by hand, as the worker and the database would.
 type Bench { schedule: Schedule, now: MonotonicTime, lines: Int = 0 }
@@ -28,10 +29,10 @@ fn Bench.start_after(edit self, delay: Duration) -> Change? {
   @schedule.start_change(@now)
 }
 
-fn Bench.confirm(edit self, take change: Change) {
+fn Bench.confirm(edit self, change: Change) {
   var layout = copy (@schedule.tables.get(change.table) else Layout.new())
   layout.grow(change.needs)
-  @schedule.confirm_change(change, layout)
+  expect @schedule.confirm_change(change, layout)
 }
 
 // Lines 1 and 2 have made a table for each of two forms.
@@ -76,6 +77,19 @@ test "a changing child table doesn't hold up a report that has no rows for it" {
   _ = try bench.start_after(5s)
   bench.submit("stock", `"n":2`)
   expect bench.load() == [4]
+}
+
+test "a layout that drops, renames or narrows a column isn't confirmed" {
+  var bench = bench_with_tables()
+  bench.submit("stock", `"lot":"x"`)
+  _ = bench.load()
+  change = try bench.start_after(5s)
+
+  var layout = Layout.new()
+  (path, name, kind) =
+    each(("m", "n", values.Kind.integer), ("n", "m", :integer), ("n", "n", :text))
+  _ = layout.add([path], layouts.Column { name, kind })
+  expect not bench.schedule.confirm_change(change, layout)
 }
 
 test "when too much is parked, the input pauses and the change starts at once" {

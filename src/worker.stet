@@ -146,13 +146,19 @@ fn change_tables() {
   }
 }
 
-fn change_table(take change: Change) {
+fn change_table(change: Change) {
   layout = warehouse.change_table(change.table, change.needs) catch Rejected(e) {
-    Work.abandon_change(change)
-    return settle(change.parked, :failed, "its table change failed: {e.reason}")
+    return abandon(change, e.reason)
   }
 
-  Work.confirm_change(change, layout)
+  if not Work.confirm_change(change, layout) {
+    abandon(change, "a confirmed column has been removed or narrowed")
+  }
+}
+
+fn abandon(change: Change, reason: Str) {
+  Work.abandon_change(change)
+  settle(change.parked, :failed, "its table change failed: {reason}")
 }
 
 fn settle(submissions: [Submission], status: Status, reason: Text? = none) {
