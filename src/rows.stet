@@ -29,6 +29,10 @@ pub fn Row.fits(self, tables: Tables) -> Bool {
 }
 
 pub fn Row.fits_layout(self, layout: Layout) -> Bool {
+  claim result == every path, value in @cells {
+    layout.columns.get(path) is some(column) and values.holds(column.kind, value.kind())
+  }
+
   @cells.all((path, value) => layout.accepts(path, value.kind()))
 }
 
@@ -106,7 +110,10 @@ fn put(edit whole: json.Tree?, path: FieldPath, take value: json.Tree) -> Bool {
 
 // Returns the change that each table needs before these rows fit.
 pub fn unmet_needs(rows: [Row], tables: Tables) -> Map<TableKey, Needs> {
-  claim result.is_empty() == every row in rows { row.fits(tables) }
+  claim every row in rows { row.fits(tables) or result.has(row.table) }
+  claim every table, _ in result {
+    any row in rows { row.table == table and not row.fits(tables) }
+  }
 
   var unmet = Map<TableKey, Needs>()
   for row in rows {

@@ -46,12 +46,30 @@ pub type Schedule {
   claim every method {
     every table, was in old @tables { @tables.get(table) is some(now) and now.extends(was) }
   }
+  // A table doesn't gather needs while it's changing.
+  claim every table, change in @gathering { change.table == table and not @changing.has(table) }
+  // Only these methods can take a report in or give one out, and their claims say which.
+  claim every pub method except [add, next_batch, start_change, confirm_change] {
+    every one: Submission { @copies_of(one) == (old self).copies_of(one) }
+  }
+
+// How many times the schedule has this submission, whether queued or parked.
+spec fn Schedule.copies_of(self, one: Submission) -> Int {
+  @queued.items().count_of(one)
+    + @gathering.values().sum(change => change.parked.count_of(one))
+    + @changing.values().sum(held => held.count_of(one))
+}
 
 pub fn Schedule.new(limits: Limits, take tables: Tables, take census: Census) -> Schedule {
   Schedule { limits, tables, census }
 }
 
 pub fn Schedule.add(edit self, take submission: Submission) {
+  claim @queued.items() == old @queued.items() + [old submission]
+  claim every one: Submission {
+    @copies_of(one) == (old self).copies_of(one) + [old submission].count_of(one)
+  }
+
   @queued_bytes += submission.report.size()
   @unanswered_bytes += submission.report.size()
   @queued.push_back(submission)
@@ -92,12 +110,37 @@ pub fn Schedule.next_batch(edit self, now: MonotonicTime) -> List<Ready> {
   claim identical(@tables, old @tables)
   claim every table: TableKey { @changing.has(table) == (old @changing).has(table) }
 
+  // Each report is either in the batch or still kept, and never both.
+  claim every one: Submission {
+    result.count(ready => ready.submission == one) + @copies_of(one) == (old self).copies_of(one)
+  }
+
+  // It takes reports from the front of the queue, and parks only those that can't be sent.
+  claim (old @queued).is_empty() or @queued.size < old @queued.size
+  claim @queued.size <= old @queued.size
+  claim every one in (old @queued).items()[..old @queued.size - @queued.size] {
+    (any ready in result { ready.submission == one })
+      or not @can_send(flatten(one.report, @tables, @census).rows)
+  }
+
   // Counting them all first keeps a new field out of the overflow if it's common in this batch.
   submissions = @dequeue()
   for submission in submissions { @census.count(submission.report) }
 
   var batch = List<Ready>()
-  for submission in take submissions {
+  spec taken = submissions
+  spec dequeued = self
+  for at, submission in take submissions {
+    invariant every one: Submission {
+      batch.count(ready => ready.submission == one) + @copies_of(one)
+        == dequeued.copies_of(one) + taken[..at].count_of(one)
+    }
+
+    invariant every one in taken[..at] {
+      (any ready in batch { ready.submission == one })
+        or not dequeued.can_send(flatten(one.report, dequeued.tables, dequeued.census).rows)
+    }
+
     flat = flatten(submission.report, @tables, @census)
     if not @park_if_blocked(submission, flat.rows, now) { batch.push(Ready { submission, flat }) }
   }
@@ -106,6 +149,9 @@ pub fn Schedule.next_batch(edit self, now: MonotonicTime) -> List<Ready> {
 }
 
 fn Schedule.dequeue(edit self) -> List<Submission> {
+  claim result + @queued.items() == old @queued.items()
+  claim result.is_empty() == (old @queued).is_empty()
+
   var taken = List<Submission>(), bytes = 0
   while bytes < @limits.batch_bytes and @queued.pop_front() is some(submission) {
     bytes += submission.report.size()
@@ -124,30 +170,53 @@ fn Schedule.park_if_blocked(
   now: MonotonicTime,
 ) -> Bool {
   claim result == not (old self).can_send(rows)
-
-  for row in rows {
-    if edit @changing.get(row.table) is some(held) {
-      held.push(submission)
-      return true
-    }
+  claim every one: Submission {
+    @copies_of(one) == (old self).copies_of(one) + if result and one == submission { 1 } else { 0 }
   }
 
-  unmet = unmet_needs(rows, @tables)
-  for index, entry in unmet.entry_list() {
-    due = now + @limits.gather_for
-    edit change =
-      @gathering.get_or_insert(entry.key, Change { table: entry.key, due, needs: Needs.new() })
-    for path, kind in entry.value.kinds { change.needs.add(path, kind) }
-    if index == 0 { change.parked.push(submission) }
+  if rows.first_where(row => @changing.has(row.table)) is some(row) {
+    @changing[row.table].push(submission)
+    return true
   }
 
-  not unmet.is_empty()
+  unfit = rows.first_where(row => not row.fits(@tables)) else return false
+  for table, needs in unmet_needs(rows, @tables) { @gather(table, needs, now) }
+  @gathering[unfit.table].parked.push(submission)
+  true
+}
+
+fn Schedule.gather(edit self, table: TableKey, needs: Needs, now: MonotonicTime) {
+  proved require not @changing.has(table)
+  claim @gathering.has(table)
+  claim every one: Submission { @copies_of(one) == (old self).copies_of(one) }
+
+  due = now + @limits.gather_for
+  edit change = @gathering.get_or_insert(table, Change { table, due, needs: Needs.new() })
+  for path, kind in needs.kinds { change.needs.add(path, kind) }
 }
 
 // Returns a change that's due, and closes its table. Don't call this while a batch is on its way to
 // the database, or that batch could have to wait for the change.
 pub fn Schedule.start_change(edit self, now: MonotonicTime) -> Change? {
-  claim if result is some(change) { @changing.has(change.table) }
+  // A change starts whenever there's room for one, and one is due or nothing more can join it.
+  claim (result is not none)
+    == ((old @changing).size < 8 and any _, change in old @gathering {
+      change.due <= now or (not (old self).can_more_arrive() and (old @queued).is_empty())
+    })
+
+  // It's the one that's due first, and it takes its parked reports with it.
+  claim if result is some(change) {
+    identical((old @gathering).get(change.table), some(change))
+      and (every _, other in old @gathering { change.due <= other.due })
+      and (every table: TableKey {
+        @changing.has(table) == (table == change.table or (old @changing).has(table))
+      })
+      and (every one: Submission {
+        change.parked.count_of(one) + @copies_of(one) == (old self).copies_of(one)
+      })
+  } else {
+    identical(self, old self)
+  }
 
   if not @can_start_change() { return none }
   (due, table) =
@@ -171,6 +240,13 @@ pub fn Schedule.confirm_change(edit self, change: Change, layout: Layout) -> Boo
     identical(self, old self)
   }
 
+  // The table opens again, and the reports that waited for it go to the front of the queue.
+  claim if result {
+    @has_reopened(change.table, old self, change.parked) and every one: Submission {
+      @copies_of(one) == (old self).copies_of(one) + change.parked.count_of(one)
+    }
+  }
+
   if @tables.get(change.table) is some(was) and not layout.can_replace(was) { return false }
   @tables[change.table] = layout
   @reopen(change.table)
@@ -179,7 +255,24 @@ pub fn Schedule.confirm_change(edit self, change: Change, layout: Layout) -> Boo
 }
 
 // Reopens the table as it was. The caller has to answer the reports that are parked in the change.
-pub fn Schedule.abandon_change(edit self, change: Change) { @reopen(change.table) }
+pub fn Schedule.abandon_change(edit self, change: Change) {
+  claim @has_reopened(change.table, old self, [])
+
+  @reopen(change.table)
+}
+
+spec fn Schedule.has_reopened(
+  self,
+  table: TableKey,
+  earlier: Schedule,
+  parked: [Submission],
+) -> Bool {
+  earlier.changing.get(table) is some(held)
+    and @queued.items() == parked + held + earlier.queued.items()
+    and every other: TableKey {
+      @changing.has(other) == (other != table and earlier.changing.has(other))
+    }
+}
 
 fn Schedule.reopen(edit self, table: TableKey) {
   @requeue(@changing.swap_remove(table) else panic("only a change that has started can end"))
@@ -187,6 +280,8 @@ fn Schedule.reopen(edit self, table: TableKey) {
 
 // These have waited longest, so they go first.
 fn Schedule.requeue(edit self, take submissions: List<Submission>) {
+  claim @queued.items() == old submissions + old @queued.items()
+
   while submissions.pop() is some(submission) {
     @queued_bytes += submission.report.size()
     @queued.push_front(submission)
