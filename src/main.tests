@@ -189,3 +189,21 @@ test "a worker won't go on with a table that has lost a column since it was conf
     expect run_command("load --common 1", second).stdout == stored(1, "b")
   })
 }
+
+test "if Postgres rejects one row, none of its report lands, and the rest of the batch does" {
+  with_loader(() => {
+    _ = run_command("load --common 1", line("a", "stock", `"items":[1]`))
+    execute("alter table report_stock_items add check (value >= 0)")
+    input = line("b", "stock", `"items":[2,-3]`) + "\n" + line("c", "stock", `"items":[4]`)
+    result = run_command("load", input)
+    expect result.exit_code == 1
+    expect result.stdout.lines() == [
+      `{"line":1,"id":"b","status":"failed","reason":"the database rejected it with SQLSTATE 23514"}`,
+      `{"line":2,"id":"c","status":"stored"}`,
+    ]
+
+    expect select("select id from loader_reports order by 1") == ["a", "c"]
+    expect select("select _report from report_stock order by 1") == ["a", "c"]
+    expect select("select _report, value from report_stock_items order by 1") == ["a 1", "c 4"]
+  })
+}

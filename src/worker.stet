@@ -34,16 +34,25 @@ fn started_changes(take request: queue.Request<Change>) -> queue.Response<Change
 // Returns once the input has ended and every report that was read has been answered. If the input
 // can't be read, this fails only after that too.
 pub fn run(edit input: io.Reader, take plan: Schedule, batch_every: Duration) {
-  // A line is acknowledged only after the database has said that its report is stored.
+  // An id is acknowledged only after the database has said that the report with that id, on that
+  // line, is stored.
   claim before answers.send(sent) {
     every answer in sent {
       if answer.status == :stored {
-        any Warehouse.load(_) returned outcome {
-          outcome is :landed(lines) and lines.has(answer.line)
+        any Warehouse.load(batch) returned outcome {
+          outcome is :landed(lines)
+            and lines.has(answer.line)
+            and any ready in batch { is_about(answer, ready.submission) }
         }
       }
     }
   }
+
+  claim never uses Stdout except [answers.send]
+
+  // Only the task that loads batches closes tables, so it can keep the two apart.
+  claim never uses Work.start_change except [load_batches]
+  claim never uses Warehouse.load except [load_batches]
 
   with Work = plan, StartedChanges = queue.Queue<Change>.new(max_changes) {
     (input_error, _, _) = tasks.all(
@@ -52,6 +61,22 @@ pub fn run(edit input: io.Reader, take plan: Schedule, batch_every: Duration) {
       () => tasks.each_index(max_changes, _ => change_tables()),
     )
     if input_error is some(e) { fail e }
+  }
+}
+
+spec fn is_about(answer: Answer, submission: Submission) -> Bool {
+  answer.line == submission.line and answer.id == submission.report.id
+}
+
+spec fn is_answered(submission: Submission) -> Bool {
+  any answers.send(sent) returned _ {
+    any answer in sent { is_about(answer, submission) }
+  }
+}
+
+spec fn is_part_of(part: [Ready], batch: [Ready]) -> Bool {
+  every ready in part {
+    any other in batch { identical(ready, other) }
   }
 }
 
@@ -100,6 +125,22 @@ fn submit(line: Int, bytes: [u8]) {
 }
 
 fn load_batches(batch_every: Duration) {
+  // No change starts between the making of a batch and its load.
+  claim before Warehouse.load(_) {
+    after Work.start_change(_) returned _ { Work.next_batch called }
+  }
+
+  // Only what the schedule has just put in a batch is loaded, and all of that is answered.
+  claim before Warehouse.load(batch) {
+    last Work.next_batch(_) returned made and is_part_of(batch, made)
+  }
+
+  claim if succeeds {
+    after Work.next_batch(_) returned batch {
+      every ready in batch { is_answered(ready.submission) }
+    }
+  }
+
   while not Work.is_finished() {
     _ = work_changed.wait_until(batch_every, () => Work.has_urgent_work() or Work.is_finished())
     if tasks.is_canceled() { fail warehouse.Canceled {} }
@@ -118,6 +159,11 @@ fn load_batches(batch_every: Duration) {
 }
 
 fn load_batch(batch: [Ready]) {
+  claim before Warehouse.load(part) { is_part_of(part, batch) }
+  claim if succeeds {
+    every ready in batch { is_answered(ready.submission) }
+  }
+
   deliver(batch) catch Rejected(e) {
     if batch is [only] { return settle([only.submission], :failed, e.reason) }
 
@@ -147,6 +193,21 @@ fn change_tables() {
 }
 
 fn change_table(change: Change) {
+  // The parked reports go back to the schedule, or else they're answered.
+  claim if succeeds {
+    (any Work.confirm_change(confirmed, _) returned true { confirmed.parked == change.parked })
+      or every one in change.parked { is_answered(one) }
+  }
+
+  // The table opens again, and only with a layout that the database has confirmed for it.
+  claim if succeeds {
+    Work.confirm_change returned true or Work.abandon_change called
+  }
+
+  claim before Work.confirm_change(confirmed, layout) {
+    Warehouse.change_table(table: confirmed.table) returned :confirmed(layout)
+  }
+
   layout = warehouse.change_table(change.table, change.needs) catch Rejected(e) {
     return abandon(change, e.reason)
   }
