@@ -22,20 +22,69 @@ data StrayEntry is sql.Row { report_id: Text, field: Text }
 pub fn load(batch: [Ready]) -> Set<Int> {
   entries = batch.map(ready => ledger_entry(ready.submission.report))
   db.transaction(tx => {
-    var new_ids = claim_ids(edit tx, entries)
+    new_ids = claim_ids(edit tx, entries)
     digests = stored_digests(edit tx, entries.map(entry => copy entry.id))
+    verdicts = judge(entries, new_ids, digests)
 
     var stored_lines = Set<Int>(), to_insert = List<read Ready>()
     for index, ready in batch {
-      entry = entries[index]
-      if digests.get(entry.id) != entry.digest { continue }
-      stored_lines.add(ready.submission.line)
-      if new_ids.swap_remove(entry.id) { to_insert.push(ready) }
+      if verdicts[index] != :id_taken { stored_lines.add(ready.submission.line) }
+      if verdicts[index] == :new { to_insert.push(ready) }
     }
 
     insert_reports(edit tx, to_insert)
     stored_lines
   })
+}
+
+type Verdict = new | repeat | id_taken
+
+// `new_ids` are those that this transaction has added to the ledger, and `digests` is what the
+// ledger now has.
+fn judge(entries: [LedgerEntry], new_ids: Set<Text>, digests: Map<Text, Text>) -> List<Verdict> {
+  claim result.size == entries.size
+  claim every index, entry in entries {
+    (result[index] == :id_taken) == (digests.get(entry.id) != entry.digest)
+  }
+
+  // No report is stored twice.
+  claim every index, entry in entries {
+    if result[index] == :new {
+      new_ids.has(entry.id)
+        and every earlier in 0..index { result[earlier] != :new or entries[earlier].id != entry.id }
+    }
+  }
+
+  // A repeat was stored either by an earlier transaction, or from an earlier line.
+  claim every index, entry in entries {
+    if result[index] == :repeat and new_ids.has(entry.id) {
+      any earlier in 0..index {
+        result[earlier] == :new
+          and entries[earlier].id == entry.id
+          and entries[earlier].digest == entry.digest
+      }
+    }
+  }
+
+  var verdicts = List<Verdict>(), inserted = Set<Text>()
+  for at, entry in entries {
+    invariant verdicts.size == at
+    invariant every id: Text {
+      inserted.has(id)
+        == any earlier in 0..at { verdicts[earlier] == :new and entries[earlier].id == id }
+    }
+
+    if digests.get(entry.id) != entry.digest {
+      verdicts.push(:id_taken)
+    } else if new_ids.has(entry.id) and not inserted.has(entry.id) {
+      inserted.add(entry.id)
+      verdicts.push(:new)
+    } else {
+      verdicts.push(:repeat)
+    }
+  }
+
+  verdicts
 }
 
 fn ledger_entry(report: Report) -> LedgerEntry {
@@ -65,31 +114,78 @@ fn stored_digests(edit tx: db.Tx, ids: [Text]) -> Map<Text, Text> {
 }
 
 fn insert_reports(edit tx: db.Tx, batch: [read Ready]) {
-  var rows_by_table = Map<TableKey, List<read Row>>()
-  var stray_ids = List<Text>(), stray_fields = List<Text>()
-  for ready in batch {
-    for row in ready.flat.rows { rows_by_table.get_or_insert(row.table, []).push(row) }
-    for field in ready.flat.strays {
-      stray_ids.push(ready.flat.report_id)
-      stray_fields.push(json.encode(field))
+  // A row is sent only to its own table, which this transaction holds, and only if it fits there.
+  claim before send_rows(_, table, rows) {
+    last catalog.hold_table(_, key) returned held
+      and identical(held, table)
+      and every row in rows { row.table == key and row.fits_layout(table.layout) }
+  }
+
+  // No row is left out.
+  claim if succeeds {
+    every ready in batch {
+      every row in ready.flat.rows {
+        any send_rows(_, _, rows) returned _ { has_row(rows, row) }
+      }
     }
   }
 
-  for key, rows in rows_by_table { insert_rows(edit tx, catalog.hold_table(edit tx, key), rows) }
+  grouped = rows_by_table(batch)
+  for key, rows in grouped {
+    invariant every done, group in grouped {
+      _rest.has(done) or any send_rows(_, _, sent) returned _ { identical(sent, group) }
+    }
+
+    table = catalog.hold_table(edit tx, key)
+    error.check(
+      rows.all(row => row.fits_layout(table.layout)),
+      "a confirmed column has been removed or narrowed",
+    )
+    send_rows(edit tx, table, rows)
+  }
+
+  insert_strays(edit tx, batch)
+}
+
+spec fn has_row(rows: [read Row], row: Row) -> Bool {
+  any one in rows { identical(one, row) }
+}
+
+fn rows_by_table(batch: [read Ready]) -> Map<TableKey, List<read Row>> {
+  claim every key, rows in result {
+    every row in rows { row.table == key }
+  }
+
+  claim every ready in batch {
+    every row in ready.flat.rows { result.get(row.table) is some(rows) and has_row(rows, row) }
+  }
+
+  var grouped = Map<TableKey, List<read Row>>()
+  for ready in batch {
+    for row in ready.flat.rows { grouped.get_or_insert(row.table, []).push(row) }
+  }
+
+  grouped
+}
+
+fn insert_strays(edit tx: db.Tx, batch: [read Ready]) {
+  var ids = List<Text>(), strays = List<Text>()
+  for ready in batch {
+    for field in ready.flat.strays {
+      ids.push(ready.flat.report_id)
+      strays.push(json.encode(field))
+    }
+  }
+
   tx.execute("""
     insert into loader_strays (report_id, field)
-    select * from unnest({stray_ids}::text[], {stray_fields}::text[])
+    select * from unnest({ids}::text[], {strays}::text[])
     """)
 }
 
 // Sends one array for each column. Values are encoded for the table as it is now, since another
 // worker may have widened it.
-fn insert_rows(edit tx: db.Tx, table: StoredTable, rows: [read Row]) {
-  error.check(
-    rows.all(row => row.fits_layout(table.layout)),
-    "a confirmed column has been removed or narrowed",
-  )
-
+fn send_rows(edit tx: db.Tx, table: StoredTable, rows: [read Row]) {
   var names: List<Sql> = ["_report, _row, _parent, _position, _overflow"]
   var arrays: List<Sql> = [
     "{rows.map(row => copy row.report_id)}::text[]",
