@@ -22,6 +22,7 @@
 - A name keeps only ASCII letters, digits and Devanagari, and is cut to 52 bytes. If it's taken, it gets `_2`, `_3` and so on.
 - A report is refused if it repeats a name in an object, has half of a surrogate pair, or nests more than 100 levels. Its id and form have to be strings of 1 to 2,000 bytes with no NUL.
 - Blank lines are counted but not answered. A line that isn't a valid report is answered without an id.
+- A report's rows are numbered from 0, with each after its parent, and so are the positions in a list. `recover` counts a report as changed if its `_row`, `_parent` or `_position` values no longer agree with that.
 - Ids are shared by all forms. Of two different reports with one id, the first to land keeps it, which may be the later line if the earlier was parked. The other may already have caused a table change.
 - A batch goes early once 1 MB of reports is queued. The input pauses while 256 MB is unanswered. While it's paused or after it ends, batches and changes don't wait for their timers.
 - Up to eight tables change at once, so `SQL_POOL`, if it's set, should be at least 9.

@@ -16,6 +16,10 @@ pub fn TableKey.child(self, path: FieldPath) -> TableKey {
   TableKey { form: @form, lists: @lists + [path] }
 }
 
+pub fn TableKey.is_child_of(self, parent: TableKey) -> Bool {
+  @form == parent.form and not @lists.is_empty() and @lists[..@lists.size - 1] == parent.lists
+}
+
 pub data Column { name: Text, kind: Kind }
 
 // A Postgres row has to fit in 8,160 bytes, and a value may take 24 of them before it's moved out

@@ -129,24 +129,47 @@ pub fn unmet_needs(rows: [Row], tables: Tables) -> Map<TableKey, Needs> {
 // They may be in any order.
 pub fn rebuild(take rows: List<Row>) -> json.Tree? {
   rows.sort_by_int(row => row.number)
+  if rows.is_empty() { return none }
+  assemble(rows, try find_children(rows), 0)
+}
 
-  // Going from the last row to the first finishes each item before the row that it belongs to.
-  var lists_by_parent = Map<Int, Map<FieldPath, List<json.Tree>>>()
-  while rows.pop() is some(row) {
-    var whole = row.overflow
-    for path, value in row.cells {
-      if not put(edit whole, path, try value.tree()) { return none }
+// The numbers of the rows that hold the items of each of one row's lists, in order.
+type Children = Map<FieldPath, List<Size>>
+
+// Returns none unless each row but the first is the next item of a list in an earlier row.
+fn find_children(rows: [Row]) -> List<Children>? {
+  var children = List.filled(rows.size, Map<FieldPath, List<Size>>())
+  for number, row in rows {
+    if row.number != number { return none }
+    if number == 0 and row.parent is none { continue }
+    parent = try row.parent
+    path = try row.table.lists.last()
+    if not 0 <= parent.number < number or not row.table.is_child_of(rows[parent.number].table) {
+      return none
     }
 
-    for path, items in lists_by_parent.swap_remove(row.number) else Map() {
-      if not put(edit whole, path, :list(items.reversed())) { return none }
-    }
-
-    parent = row.parent
-      else return if rows.is_empty() and lists_by_parent.is_empty() { whole } else { none }
-    edit lists = lists_by_parent.get_or_insert(parent.number, Map())
-    lists.get_or_insert(try row.table.lists.last(), []).push(try whole)
+    edit siblings = children[parent.number].get_or_insert(path, [])
+    if parent.position != siblings.size { return none }
+    siblings.push(number)
   }
 
-  none
+  children
+}
+
+// Returns the value that a row and those below it hold, or none if their parts overlap.
+fn assemble(rows: [Row], children: [Children], number: Size) -> json.Tree? {
+  var whole = copy rows[number].overflow
+  for path, value in rows[number].cells {
+    if not put(edit whole, path, try value.tree()) { return none }
+  }
+
+  for path, numbers in children[number] {
+    var items = List<json.Tree>()
+
+    // allow(deep-input): each level is in another table, and reports.parse limits their nesting.
+    for child in numbers { items.push(try assemble(rows, children, child)) }
+    if not put(edit whole, path, :list(items)) { return none }
+  }
+
+  whole
 }

@@ -86,3 +86,10 @@ test "rows whose parent is missing don't make up a report" {
   _ = rows.remove(each(0, 1))
   expect rebuild(rows) is none
 }
+
+test "a row has to be in a table below its parent's" {
+  sent = report("a", "stock", `"items":[7]`)
+  var rows = flatten(sent, Map(), census_of(1, [sent])).rows
+  rows[1].table = TableKey { form: "stock", lists: [["other"], ["items"]] }
+  expect rebuild(rows) is none
+}

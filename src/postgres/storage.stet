@@ -246,8 +246,10 @@ fn select_rows(edit tx: db.Tx, key: TableKey, id: Str) -> List<Row> {
 // Reads the columns in the order that `select_rows` lists them.
 fn decode_row(stored: db.Row, report_id: Str, table: TableKey, layout: Layout) -> Row {
   var row = Row { report_id, table, number: stored.int(0) else fail Altered {}, parent: none }
-  if stored.int(1) is some(number) {
-    row.parent = Parent { number, position: stored.int(2) else fail Altered {} }
+  row.parent = match (stored.int(1), stored.int(2)) {
+    (some(number), some(position)) => Parent { number, position }
+    (none, none) => none
+    else => fail Altered {}
   }
 
   if stored.text(3) is some(rest) {

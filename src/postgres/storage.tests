@@ -162,7 +162,18 @@ test "a report is stored once, and a different one can't take its id" {
 test "rows that someone has changed aren't passed off as the report" {
   test_db.connect(db.all_read_committed(), connection => with db.Db = connection {
     _ = load(prepare([report("a", "stock", `"items":[1,2]`)]))
-    _ = db.execute(db.unchecked("delete from report_stock_items where value = 2"))
+    edits: List<Sql> = [
+      "delete from report_stock_items where value = 2",
+      "update report_stock_items set _position = 7",
+      "update report_stock_items set _position = _position + 1",
+      "update report_stock_items set _position = 1 - _position",
+      "update report_stock_items set _position = null",
+      "update report_stock_items set _parent = _row",
+      "update report_stock_items set _parent = -1",
+      "update report_stock_items set _row = _row + 10",
+      "update report_stock set _position = 0",
+    ]
+    _ = db.execute(db.unchecked(edits[each(0..9)]))
     expect recover("a") fails Altered {}
   })
 }
