@@ -2,24 +2,7 @@
 import json { Json }
 import ./layouts { FieldPath, TableKey }
 import ./reports { Report }
-
-// A part of a row's value that isn't opened any further: anything but an object that has members.
-pub data Leaf { path: FieldPath, value: read json.Tree }
-
-pub fn leaves(value: json.Tree, path: FieldPath = []) -> List<Leaf> {
-  from value
-
-  if value is :object(members) and not members.names.is_empty() {
-    var found = List<Leaf>()
-    for index, name in members.names {
-      found.append(leaves(members.values[index], (copy path) + [name]))
-    }
-
-    return found
-  }
-
-  [Leaf { path, value }]
-}
+import ./trees { Leaf, leaves }
 
 // Something that can earn a place in the database. A value earns a column, and a list earns a
 // table.

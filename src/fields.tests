@@ -2,12 +2,6 @@ import ./samples { report }
 
 const stock = TableKey { form: "stock" }
 
-test "objects are opened, but lists and empty objects aren't" {
-  tree = report("a", "stock", `"a":{"b":1,"c":{}},"a.b":[{"d":2}]`).fields()
-  expect leaves(tree).map(leaf => "{json.encode(leaf.path)}={leaf.value.json()}").join(" ")
-    == `["a","b"]=1 ["a","c"]={} ["a.b"]=[{"d":2}]`
-}
-
 test "a field is common once it's been in enough different reports of its form" {
   quantity = Field.value(stock.child(["items"]), ["qty"])
   var census = Census.new(2)

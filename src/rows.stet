@@ -1,8 +1,9 @@
 // Flattens a report into parent and child rows, and puts it together again.
 import json
-import ./fields { Census, Field, Leaf }
+import ./fields { Census, Field }
 import ./layouts { FieldPath, Layout, Needs, TableKey }
 import ./reports { Report }
+import ./trees { Leaf, leaves, put }
 import ./values { Value }
 
 // The report itself, or one item of a list in it.
@@ -58,7 +59,7 @@ fn Flat.add_row(
   number = @rows.size
   @rows.push(Row { report_id: @report_id, table, number, parent })
   layout = tables.get(table)
-  for leaf in fields.leaves(whole) {
+  for leaf in leaves(whole) {
     if Value.of(leaf.value) is some(value) and earns_column(table, leaf.path, layout, census) {
       @rows[number].cells[leaf.path] = value
     } else if leaf.value is :list(items)
@@ -97,15 +98,6 @@ fn Flat.add_strays(edit self, table: TableKey, leaf: Leaf, census: Census) {
   for field in found {
     if not census.is_common(field) { @strays.add(field) }
   }
-}
-
-// Returns false if the path leads through something that isn't an object.
-fn put(edit whole: json.Tree?, path: FieldPath, take value: json.Tree) -> Bool {
-  if path.is_empty() { return replace(edit whole, value) is none }
-  var object = whole.take() else json.from_members([])
-  was_put = object.put_at(path.map(name => name[..]), value)
-  whole = object
-  was_put
 }
 
 // Returns the change that each table needs before these rows fit.
