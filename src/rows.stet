@@ -1,9 +1,11 @@
 // Flattens a report into parent and child rows, and puts it together again.
+part row_rules
+
 import json
 import ./fields { Census, Field }
 import ./layouts { FieldPath, Layout, Needs, TableKey }
 import ./reports { Report }
-import ./trees { Leaf, leaves, put }
+import ./trees { Leaf, is_outlined_by, leaf_at, leaves, put }
 import ./values { Value }
 
 // The report itself, or one item of a list in it.
@@ -17,6 +19,8 @@ pub data Row {
   cells: Map<FieldPath, Value> = Map(),
   // What's left of the row's value without its cells and child rows, nested as it was submitted.
   overflow: json.Tree? = none,
+  // The part of the report that the row was made from.
+  source: ProofOnly<json.Tree> = proof_only(:null),
 }
 
 pub data Parent { number: Int, position: Int }
@@ -43,12 +47,17 @@ pub data Flat { report_id: Text, rows: List<Row> = [], strays: Set<Field> = Set(
 // A field becomes a cell, and a list becomes child rows, if it has a place in the database or is
 // common enough to be given one. So the rows may not fit until their tables have been changed.
 pub fn flatten(report: Report, tables: Tables, census: Census) -> Flat {
+  claim are_rows_of(result.rows, report.fields())
+  claim result.rows[0].table == TableKey { form: report.form }
+  claim every row in result.rows { row.report_id == report.id }
+
   var flat = Flat { report_id: report.id }
-  flat.add_row(TableKey { form: report.form }, none, report.fields(), tables, census)
+  flat.add_rows(TableKey { form: report.form }, none, report.fields(), tables, census)
   flat
 }
 
-fn Flat.add_row(
+// Adds a row for `whole`, and then those for the items of its lists.
+fn Flat.add_rows(
   edit self,
   table: TableKey,
   parent: Parent?,
@@ -56,27 +65,134 @@ fn Flat.add_row(
   tables: Tables,
   census: Census,
 ) {
+  claim are_nested(@rows, old @rows.size) and have_all_items(@rows, old @rows.size)
+  claim identical(@rows[..old @rows.size], old @rows)
+  claim @rows.get(old @rows.size) is some(top)
+    and top.table == table
+    and top.parent == parent
+    and top.source == whole
+  claim @report_id == old @report_id
+    and every number in old @rows.size..@rows.size { @rows[number].report_id == @report_id }
+
   number = @rows.size
-  @rows.push(Row { report_id: @report_id, table, number, parent })
-  layout = tables.get(table)
-  for leaf in leaves(whole) {
-    if Value.of(leaf.value) is some(value) and earns_column(table, leaf.path, layout, census) {
-      @rows[number].cells[leaf.path] = value
-    } else if leaf.value is :list(items)
-        and not items.is_empty()
-        and earns_table(table.child(leaf.path), tables, census) {
-      for position, item in items {
-        // allow(deep-input): reports.parse limits the nesting.
-        @add_row(table.child(leaf.path), Parent { number, position }, item, tables, census)
-      }
-    } else {
-      if not put(edit @rows[number].overflow, leaf.path, leaf.value) {
-        panic("leaves don't overlap")
+  var row = Row { report_id: @report_id, table, number, parent, source: proof_only(whole) }
+  lists = row.fill(whole, tables, census, edit @strays)
+  spec top = row
+  @rows.push(row)
+  for index, list in lists {
+    invariant are_nested(@rows, number) and have_all_items(@rows, number + 1)
+    invariant identical(@rows[..number], old @rows) and identical(@rows[number], top)
+    invariant every later in number..@rows.size { @rows[later].report_id == old @report_id }
+    invariant @report_id == old @report_id
+    invariant every done in lists[..index] {
+      every position in 0..done.items.size { has_item(@rows, number, done.path, position) }
+    }
+
+    invariant every later in number + 1..@rows.size {
+      every other in index..lists.size { not @rows[later].is_in_list(number, lists[other].path) }
+    }
+
+    for position, item in list.items {
+      invariant are_nested(@rows, number) and have_all_items(@rows, number + 1)
+      invariant identical(@rows[..number], old @rows) and identical(@rows[number], top)
+      invariant every later in number..@rows.size { @rows[later].report_id == old @report_id }
+      invariant @report_id == old @report_id
+      invariant every done in lists[..index] {
+        every at in 0..done.items.size { has_item(@rows, number, done.path, at) }
       }
 
-      @add_strays(table, leaf, census)
+      invariant every later in number + 1..@rows.size {
+        every other in index + 1..lists.size {
+          not @rows[later].is_in_list(number, lists[other].path)
+        }
+      }
+
+      invariant every at in 0..position { has_item(@rows, number, list.path, at) }
+      invariant every later in number + 1..@rows.size {
+        if @rows[later].is_in_list(number, list.path) { @rows[later].position() < position }
+      }
+
+      spec before = @rows
+
+      // allow(deep-input): reports.parse limits the nesting.
+      @add_rows(table.child(list.path), Parent { number, position }, item, tables, census)
+      proof item_is_added(before, @rows, number, list.path, position)
     }
   }
+}
+
+// A list whose items get rows of their own.
+data ChildList { path: FieldPath, items: [json.Tree] }
+
+// Gives an empty row its cells and its overflow, and returns the lists that are left.
+fn Row.fill(
+  edit self,
+  whole: json.Tree,
+  tables: Tables,
+  census: Census,
+  edit strays: Set<Field>,
+) -> List<ChildList> {
+  from whole
+  proved require @source == whole and @cells.is_empty() and @overflow is none
+  claim @matches_source()
+  claim every list in result { list.items == @items_at(list.path) }
+  claim every path: FieldPath {
+    @items_at(path).is_empty() or any list in result { list.path == path }
+  }
+
+  claim every later in 0..result.size {
+    every earlier in 0..later { result[earlier].path != result[later].path }
+  }
+
+  layout = tables.get(@table)
+  var lists = List<ChildList>()
+  found = leaves(whole)
+  for at, leaf in found {
+    invariant is_outlined_by(@overflow, whole)
+    invariant every path: FieldPath {
+      if @cells.has(path) or leaf_at(@overflow, path) is not none {
+        any done in 0..at { found[done].path == path }
+      }
+    }
+
+    invariant every list in lists {
+      any done in 0..at { found[done].path == list.path }
+    }
+
+    invariant every path, value in @cells {
+      leaf_at(@overflow, path) is none
+        and leaf_at(whole, path) is some(tree)
+        and value.stands_for(tree)
+    }
+
+    invariant every path: FieldPath {
+      leaf_at(@overflow, path) is none or leaf_at(@overflow, path) == leaf_at(whole, path)
+    }
+
+    invariant every list in lists { list.items.size > 0 and list.items == @items_at(list.path) }
+    invariant every done in 0..at {
+      @cells.has(found[done].path)
+        or leaf_at(@overflow, found[done].path) is not none
+        or any list in lists { list.path == found[done].path }
+    }
+
+    invariant every later in 0..lists.size {
+      every earlier in 0..later { lists[earlier].path != lists[later].path }
+    }
+
+    if Value.of(leaf.value) is some(value) and earns_column(@table, leaf.path, layout, census) {
+      @cells[leaf.path] = value
+    } else if leaf.value is :list(items)
+        and not items.is_empty()
+        and earns_table(@table.child(leaf.path), tables, census) {
+      lists.push(ChildList { path: leaf.path, items })
+    } else {
+      if not put(edit @overflow, leaf.path, leaf.value) { panic("leaves don't overlap") }
+      add_strays(@table, leaf, census, edit strays)
+    }
+  }
+
+  lists
 }
 
 fn earns_column(table: TableKey, path: FieldPath, layout: read Layout?, census: Census) -> Bool {
@@ -92,11 +208,11 @@ fn earns_table(table: TableKey, tables: Tables, census: Census) -> Bool {
   tables.has(table) or census.is_common(:list(table))
 }
 
-fn Flat.add_strays(edit self, table: TableKey, leaf: Leaf, census: Census) {
+fn add_strays(table: TableKey, leaf: Leaf, census: Census, edit strays: Set<Field>) {
   var found = Set<Field>()
   fields.find_in_leaf(table, leaf, edit found)
   for field in found {
-    if not census.is_common(field) { @strays.add(field) }
+    if not census.is_common(field) { strays.add(field) }
   }
 }
 

@@ -107,6 +107,10 @@ spec fn Schedule.can_send(self, rows: [Row]) -> Bool {
 // rest.
 pub fn Schedule.next_batch(edit self, now: MonotonicTime) -> List<Ready> {
   claim every ready in result { @can_send(ready.flat.rows) }
+  claim every ready in result {
+    identical(ready.flat, flatten(ready.submission.report, @tables, @census))
+  }
+
   claim identical(@tables, old @tables)
   claim every table: TableKey { @changing.has(table) == (old @changing).has(table) }
 

@@ -28,8 +28,18 @@ pub fn widest(a: Kind, b: Kind) -> Kind {
 pub type Digits = Text where it.get(0) is some('-' | '0'..='9')
 pub type Value = bool(Bool) | number(Digits) | text(Text)
 
+pub spec fn Value.stands_for(self, tree: json.Tree) -> Bool {
+  match self {
+    :bool(flag) => tree is :bool(other) and other == flag
+    :number(digits) => tree is :number(number) and number.source == digits
+    :text(text) => tree is :text(other) and other == text
+  }
+}
+
 // Returns none for a null, a list or an object.
 pub fn Value.of(tree: json.Tree) -> Value? {
+  claim if result is some(value) { value.stands_for(tree) }
+
   match tree {
     :bool(flag) => :bool(flag)
     :number(number) => :number(Digits.of(number.source) else panic("JSON numbers begin that way"))
@@ -40,6 +50,10 @@ pub fn Value.of(tree: json.Tree) -> Value? {
 
 // Returns none for digits that aren't a JSON number, which only a damaged cell can have.
 pub fn Value.tree(self) -> json.Tree? {
+  claim every tree: json.Tree {
+    if @stands_for(tree) { result == tree }
+  }
+
   match self {
     :bool(flag) => :bool(flag)
     :number(digits) => :number(try json.Number.of(digits))

@@ -1,0 +1,108 @@
+// What it means for rows to hold a report, with the lemmas that flattening needs. None of it runs.
+part of rows
+
+// These rows hold every value in `whole`, each once and in its place, and nothing else.
+pub spec fn are_rows_of(rows: [Row], whole: json.Tree) -> Bool {
+  are_nested(rows, 0)
+    and have_all_items(rows, 0)
+    and rows[0].parent is none
+    and rows[0].source == whole
+}
+
+// Each leaf of the row's source is in exactly one place: the cell with its path, the overflow, or
+// for a list, child rows. The row has nothing else.
+spec fn Row.matches_source(self) -> Bool {
+  is_outlined_by(@overflow, @source) and every path: FieldPath {
+    if @cells.get(path) is some(value) {
+      leaf_at(@overflow, path) is none
+        and leaf_at(@source, path) is some(leaf)
+        and value.stands_for(leaf)
+    } else {
+      leaf_at(@overflow, path) == leaf_at(@source, path) or @items_at(path).size > 0
+    }
+  }
+}
+
+// The items that the row leaves to child rows, from its list at this path.
+spec fn Row.items_at(self, path: FieldPath) -> [json.Tree] {
+  if leaf_at(@overflow, path) is none and leaf_at(@source, path) is some(:list(items)) {
+    items
+  } else {
+    []
+  }
+}
+
+spec fn Row.is_in_list(self, parent: Int, path: FieldPath) -> Bool {
+  @parent is some(place) and place.number == parent and @table.lists.last() == path
+}
+
+spec fn Row.position(self) -> Int {
+  if @parent is some(place) { place.position } else { 0 }
+}
+
+// The row is in the table for one of its parent's lists, and was made from the item at its position
+// there.
+spec fn Row.is_item_of(self, parent: Row) -> Bool {
+  @table.is_child_of(parent.table)
+    and @table.lists.last() is some(path)
+    and parent.items_at(path).get(@position()) == @source
+}
+
+// The rows from `top` on are numbered in order, and each of the others is an item of an earlier
+// one. The items of a list are in order too, with no position taken twice.
+spec fn are_nested(rows: [Row], top: Int) -> Bool {
+  0 <= top < rows.size
+    and (every number in top..rows.size {
+      rows[number].number == number and rows[number].matches_source()
+    })
+    and (every number in top + 1..rows.size {
+      rows[number].parent is some(parent)
+        and top <= parent.number < number
+        and rows[number].is_item_of(rows[parent.number])
+    })
+    and every number in top + 1..rows.size {
+      every earlier in top + 1..number { rows[earlier].may_precede(rows[number]) }
+    }
+}
+
+spec fn Row.may_precede(self, later: Row) -> Bool {
+  if @parent is some(ours)
+      and later.parent is some(theirs)
+      and ours.number == theirs.number
+      and @table.lists.last() == later.table.lists.last() {
+    ours.position < theirs.position
+  } else {
+    true
+  }
+}
+
+spec fn has_item(rows: [Row], parent: Int, path: FieldPath, position: Int) -> Bool {
+  any row in rows { row.is_in_list(parent, path) and row.position() == position }
+}
+
+// Each item that the rows from `first` on leave to a child row has one.
+spec fn have_all_items(rows: [Row], first: Int) -> Bool {
+  every number in max(first, 0)..rows.size {
+    every path: FieldPath {
+      every position in 0..rows[number].items_at(path).size {
+        has_item(rows, number, path, position)
+      }
+    }
+  }
+}
+
+// The rows stay nested when those of one more item are added at the end.
+proof fn item_is_added(before: [Row], rows: [Row], top: Int, path: FieldPath, position: Int) {
+  require are_nested(before, top) and have_all_items(before, top + 1)
+  require are_nested(rows, before.size) and have_all_items(rows, before.size)
+  require identical(rows[..before.size], before)
+  require rows[before.size].is_in_list(top, path) and rows[before.size].position() == position
+  require rows[before.size].is_item_of(before[top])
+  require every number in top + 1..before.size {
+    if before[number].is_in_list(top, path) { before[number].position() < position }
+  }
+
+  claim are_nested(rows, top)
+  claim have_all_items(rows, top + 1)
+  claim has_item(rows, top, path, position)
+}
