@@ -1,5 +1,15 @@
-// What it means for rows to hold a report, with the lemmas that flattening needs. None of it runs.
+// What it means for rows to hold a report, with the lemmas about that. None of it runs.
 part of rows
+
+// Rebuilding undoes flattening, whatever the tables are and whatever order the rows come back in.
+pub proof fn report_is_rebuilt(report: Report, tables: Tables, census: Census, stored: List<Row>) {
+  claim if report.fields() returns sent
+      and flatten(report, tables, census) returns flat
+      and is_permutation(stored, flat.rows)
+      and rebuild(stored) returns rebuilt {
+    rebuilt is some(whole) and is_same(whole, sent)
+  }
+}
 
 // These rows hold every value in `whole`, each once and in its place, and nothing else.
 pub spec fn are_rows_of(rows: [Row], whole: json.Tree) -> Bool {
@@ -12,7 +22,7 @@ pub spec fn are_rows_of(rows: [Row], whole: json.Tree) -> Bool {
 // Each leaf of the row's source is in exactly one place: the cell with its path, the overflow, or
 // for a list, child rows. The row has nothing else.
 spec fn Row.matches_source(self) -> Bool {
-  is_outlined_by(@overflow, @source) and every path: FieldPath {
+  trees.has_a_leaf(@source) and is_outlined_by(@overflow, @source) and every path: FieldPath {
     if @cells.get(path) is some(value) {
       leaf_at(@overflow, path) is none
         and leaf_at(@source, path) is some(leaf)
@@ -105,4 +115,26 @@ proof fn item_is_added(before: [Row], rows: [Row], top: Int, path: FieldPath, po
   claim are_nested(rows, top)
   claim have_all_items(rows, top + 1)
   claim has_item(rows, top, path, position)
+}
+
+// These are all the rows of some report, in order.
+spec fn are_complete(rows: [Row]) -> Bool { rows.size > 0 and are_rows_of(rows, rows[0].source) }
+
+spec fn lists_all_children(children: [Children], rows: [Row]) -> Bool {
+  children.size == rows.size and every parent in 0..rows.size {
+    every path: FieldPath {
+      items = rows[parent].items_at(path)
+      if children[parent].get(path) is some(numbers) {
+        numbers.size > 0 and numbers.size == items.size and every position, child in numbers {
+          child < rows.size and rows[child].source == items[position]
+        }
+      } else {
+        items.is_empty()
+      }
+    }
+  }
+}
+
+spec fn are_same(ours: [json.Tree], theirs: [json.Tree]) -> Bool {
+  ours.size == theirs.size and every index in 0..ours.size { is_same(ours[index], theirs[index]) }
 }

@@ -5,7 +5,7 @@ import json
 import ./fields { Census, Field }
 import ./layouts { FieldPath, Layout, Needs, TableKey }
 import ./reports { Report }
-import ./trees { Leaf, is_outlined_by, leaf_at, leaves, put }
+import ./trees { Leaf, is_outlined_by, is_same, leaf_at, leaves, put }
 import ./values { Value }
 
 // The report itself, or one item of a list in it.
@@ -147,6 +147,7 @@ fn Row.fill(
   layout = tables.get(@table)
   var lists = List<ChildList>()
   found = leaves(whole)
+  prove leaf_at(whole, found[0].path) is not none
   for at, leaf in found {
     invariant is_outlined_by(@overflow, whole)
     invariant every path: FieldPath {
@@ -236,7 +237,18 @@ pub fn unmet_needs(rows: [Row], tables: Tables) -> Map<TableKey, Needs> {
 // Returns the fields that these rows were flattened from, or none if they don't make up a report.
 // They may be in any order.
 pub fn rebuild(take rows: List<Row>) -> json.Tree? {
+  claim every in_order: List<Row> {
+    if is_permutation(old rows, in_order) and are_complete(in_order) {
+      result is some(whole) and is_same(whole, in_order[0].source)
+    }
+  }
+
+  spec unsorted = rows
   rows.sort_by_int(row => row.number)
+  prove every in_order: List<Row> {
+    if is_permutation(unsorted, in_order) and are_complete(in_order) { identical(rows, in_order) }
+  }
+
   if rows.is_empty() { return none }
   assemble(rows, try find_children(rows), 0)
 }
@@ -246,14 +258,43 @@ type Children = Map<FieldPath, List<Size>>
 
 // Returns none unless each row but the first is the next item of a list in an earlier row.
 fn find_children(rows: [Row]) -> List<Children>? {
+  claim if are_complete(rows) {
+    result is some(children) and lists_all_children(children, rows)
+  }
+
   var children = List.filled(rows.size, Map<FieldPath, List<Size>>())
   for number, row in rows {
+    invariant children.size == rows.size
+    invariant every parent in 0..rows.size {
+      every path, numbers in children[parent] {
+        numbers.size > 0 and every position, child in numbers {
+          parent < child < number
+            and rows[child].is_in_list(parent, path)
+            and rows[child].position() == position
+        }
+      }
+    }
+
+    invariant every done in 0..number {
+      if rows[done].parent is some(place) {
+        children.get(place.number) is some(lists)
+          and rows[done].table.lists.last() is some(path)
+          and lists.get(path) is some(numbers)
+          and place.position < numbers.size
+      }
+    }
+
     if row.number != number { return none }
     if number == 0 and row.parent is none { continue }
     parent = try row.parent
     path = try row.table.lists.last()
     if not 0 <= parent.number < number or not row.table.is_child_of(rows[parent.number].table) {
       return none
+    }
+
+    prove if are_complete(rows) {
+      count = if children[parent.number].get(path) is some(numbers) { numbers.size } else { 0 }
+      count >= parent.position or has_item(rows, parent.number, path, count)
     }
 
     edit siblings = children[parent.number].get_or_insert(path, [])
@@ -266,16 +307,53 @@ fn find_children(rows: [Row]) -> List<Children>? {
 
 // Returns the value that a row and those below it hold, or none if their parts overlap.
 fn assemble(rows: [Row], children: [Children], number: Size) -> json.Tree? {
-  var whole = copy rows[number].overflow
-  for path, value in rows[number].cells {
+  claim if are_complete(rows) and lists_all_children(children, rows) {
+    result is some(whole) and is_same(whole, rows[number].source)
+  }
+
+  spec is_sound = are_complete(rows) and lists_all_children(children, rows)
+  row = rows[number]
+  lists = children[number]
+  spec source: json.Tree = row.source
+  prove if is_sound { row.matches_source() }
+  var whole = copy row.overflow
+  for path, value in row.cells {
+    invariant if is_sound {
+      is_outlined_by(whole, source) and every other: FieldPath {
+        leaf_at(whole, other)
+          == if row.cells.has(other) and not _rest.has(other) {
+            leaf_at(source, other)
+          } else {
+            leaf_at(row.overflow, other)
+          }
+      }
+    }
+
     if not put(edit whole, path, try value.tree()) { return none }
   }
 
-  for path, numbers in children[number] {
-    var items = List<json.Tree>()
+  for path, numbers in lists {
+    invariant if is_sound {
+      is_outlined_by(whole, source) and every other: FieldPath {
+        if _rest.has(other) {
+          leaf_at(whole, other) is none
+        } else if lists.has(other) {
+          leaf_at(whole, other) is some(:list(items)) and are_same(items, row.items_at(other))
+        } else {
+          leaf_at(whole, other) == leaf_at(source, other)
+        }
+      }
+    }
 
-    // allow(deep-input): each level is in another table, and reports.parse limits their nesting.
-    for child in numbers { items.push(try assemble(rows, children, child)) }
+    var items = List<json.Tree>()
+    for position, child in numbers {
+      invariant items.size == position
+      invariant if is_sound { are_same(items, row.items_at(path)[..position]) }
+
+      // allow(deep-input): each level is in another table, and reports.parse limits their nesting.
+      items.push(try assemble(rows, children, child))
+    }
+
     if not put(edit whole, path, :list(items)) { return none }
   }
 

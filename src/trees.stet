@@ -24,6 +24,24 @@ pub spec fn leaf_at(whole: Tree?, path: [Text]) -> Tree? {
   leaf_at(tree.member_named(path[0]), path[1..])
 }
 
+// Every value has one. Finding it is the way to show that its path isn't too long for a list.
+pub spec fn has_a_leaf(whole: Tree) -> Bool {
+  any path: FieldPath { leaf_at(whole, path) is not none }
+}
+
+// Whether two values are the same, apart from the order of their objects' members.
+pub spec fn is_same(a: Tree, b: Tree) -> Bool {
+  decreases a.weight()
+
+  every path: FieldPath {
+    leaf_at(a, path) == leaf_at(b, path)
+      or (leaf_at(a, path) is some(:list(ours))
+        and leaf_at(b, path) is some(:list(theirs))
+        and ours.size == theirs.size
+        and every index in 0..ours.size { is_same(ours[index], theirs[index]) })
+  }
+}
+
 // Returns each leaf once. Their paths begin with `above`.
 pub fn leaves(whole: Tree, above: FieldPath = []) -> List<Leaf> {
   from whole
@@ -35,7 +53,7 @@ pub fn leaves(whole: Tree, above: FieldPath = []) -> List<Leaf> {
     leaf_at(whole, path) is none or any leaf in result { leaf.path == above + path }
   }
 
-  claim are_apart(result)
+  claim result.size > 0 and are_apart(result)
 
   if whole is :object(members) and not members.names.is_empty() {
     var found = List<Leaf>()
@@ -55,7 +73,7 @@ pub fn leaves(whole: Tree, above: FieldPath = []) -> List<Leaf> {
         }
       }
 
-      invariant are_apart(found)
+      invariant found.size >= index and are_apart(found)
 
       prove whole.member_named(name) == members.values[index]
       prove not members.names[..index].has(name)
