@@ -50,8 +50,13 @@ pub fn Report.new(id: Str, form: Str, take fields: json.Tree) -> Report {
 
 // Returns every field but the id and the form.
 pub fn Report.fields(self) -> json.Tree {
+  claim @tree() == result
+
   json.Tree.read_json(@body) else panic("the body was written from a tree")
 }
+
+// The same, for a claim that mustn't panic.
+pub spec fn Report.tree(self) -> json.Tree? { json.Tree.read_json(@body) }
 
 pub fn Report.size(self) -> Int { @id.size + @form.size + @body.size }
 

@@ -138,3 +138,30 @@ spec fn lists_all_children(children: [Children], rows: [Row]) -> Bool {
 spec fn are_same(ours: [json.Tree], theirs: [json.Tree]) -> Bool {
   ours.size == theirs.size and every index in 0..ours.size { is_same(ours[index], theirs[index]) }
 }
+
+// The table is one of the report's form, and if it's a child table, the report has an item for it.
+pub spec fn has_rows_for(report: Report, table: TableKey) -> Bool {
+  table.form == report.form and report.tree() is some(whole) and has_items(whole, table.lists)
+}
+
+// Whether `whole` has a list at the first of these paths, with an item that has one at the next,
+// and so on.
+spec fn has_items(whole: json.Tree, lists: [FieldPath]) -> Bool {
+  decreases lists.size
+
+  lists.is_empty()
+    or (leaf_at(whole, lists[0]) is some(:list(items))
+      and any item in items { has_items(item, lists[1..]) })
+}
+
+proof fn table_is_reached(rows: [Row], number: Int, below: [FieldPath]) {
+  require are_complete(rows) and rows[0].table.lists.is_empty()
+  require 0 <= number < rows.size and has_items(rows[number].source, below)
+  decreases number
+  claim rows[number].table.form == rows[0].table.form
+  claim has_items(rows[0].source, rows[number].table.lists + below)
+
+  if rows[number].parent is some(parent) and rows[number].table.lists.last() is some(path) {
+    table_is_reached(rows, parent.number, [path] + below)
+  }
+}

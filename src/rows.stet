@@ -49,10 +49,16 @@ pub data Flat { report_id: Text, rows: List<Row> = [], strays: Set<Field> = Set(
 pub fn flatten(report: Report, tables: Tables, census: Census) -> Flat {
   claim are_rows_of(result.rows, report.fields())
   claim result.rows[0].table == TableKey { form: report.form }
-  claim every row in result.rows { row.report_id == report.id }
+  claim every row in result.rows {
+    row.report_id == report.id and has_rows_for(report, row.table)
+  }
 
   var flat = Flat { report_id: report.id }
   flat.add_rows(TableKey { form: report.form }, none, report.fields(), tables, census)
+  prove every number, row in flat.rows { has_rows_for(report, row.table) } by {
+    table_is_reached(flat.rows, number, [])
+  }
+
   flat
 }
 

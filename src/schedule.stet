@@ -5,7 +5,7 @@
 import ./fields { Census }
 import ./layouts { Layout, Needs, TableKey }
 import ./reports { Report }
-import ./rows { Flat, Row, Tables, flatten, unmet_needs }
+import ./rows { Flat, Row, Tables, flatten, has_rows_for, unmet_needs }
 
 // How many tables may be changing at once. Each change takes a database connection.
 pub const max_changes = 8
@@ -48,6 +48,13 @@ pub type Schedule {
   }
   // A table doesn't gather needs while it's changing.
   claim every table, change in @gathering { change.table == table and not @changing.has(table) }
+  // A report waits only for a table that it has rows for.
+  claim every table, change in @gathering {
+    every one in change.parked { has_rows_for(one.report, table) }
+  }
+  claim every table, held in @changing {
+    every one in held { has_rows_for(one.report, table) }
+  }
   // Only these methods can take a report in or give one out, and their claims say which.
   claim every pub method except [add, next_batch, start_change, confirm_change] {
     every one: Submission { @copies_of(one) == (old self).copies_of(one) }
@@ -173,6 +180,7 @@ fn Schedule.park_if_blocked(
   rows: [Row],
   now: MonotonicTime,
 ) -> Bool {
+  proved require every row in rows { has_rows_for(submission.report, row.table) }
   claim result == not (old self).can_send(rows)
   claim every one: Submission {
     @copies_of(one) == (old self).copies_of(one) + if result and one == submission { 1 } else { 0 }
