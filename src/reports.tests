@@ -1,8 +1,24 @@
+import ./samples { Members, Sample }
+
 test "a report keeps its values as they were written" {
   report = parse(`{ "id": "a", "form": "stock", "z": 1.50, "b": [1e3, "\u0967", null] }`)
   expect report.id == "a" and report.form == "stock"
   expect report.fields().json() == `{"b":[1e3,"१",null],"z":1.50}`
   expect report.json() == `{"b":[1e3,"१",null],"form":"stock","id":"a","z":1.50}`
+}
+
+// The proofs about rows begin at `fields`, and the round trips compare one Report with another. So
+// nothing else would notice a value that's lost on the way in or out.
+test "any report's fields are those on its line, and it prints as that line" (members: Members) {
+  var sent = Sample.object(members).tree()
+  var whole = copy sent
+  _ = whole.put("id", :text("a"))
+  _ = whole.put("form", :text("stock"))
+  report = parse(whole.json())
+
+  sent.sort()
+  whole.sort()
+  expect report.fields() == sent and report.json() == whole.json()
 }
 
 test "the digest depends on the values, and not on their layout" {

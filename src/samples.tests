@@ -37,7 +37,7 @@ pub table Atom  | source: Str {
   quoted_null   | `"null"`
 }
 
-fn Sample.tree(self) -> json.Tree {
+pub fn Sample.tree(self) -> json.Tree {
   match self {
     :literal(atom) => json.Tree.read_json(atom.source) else panic("the table holds JSON")
     :text(text) => :text(text)
