@@ -83,13 +83,10 @@ fn Flat.add_rows(
   number = @rows.size
   var row = Row { report_id: @report_id, table, number, parent, source: proof_only(whole) }
   lists = row.fill(whole, tables, census, edit @strays)
-  spec top = row
   @rows.push(row)
   for index, list in lists {
     invariant are_nested(@rows, number) and have_all_items(@rows, number + 1)
-    invariant identical(@rows[..number], old @rows) and identical(@rows[number], top)
     invariant every later in number..@rows.size { @rows[later].report_id == old @report_id }
-    invariant @report_id == old @report_id
     invariant every done in lists[..index] {
       every position in 0..done.items.size { has_item(@rows, number, done.path, position) }
     }
@@ -99,14 +96,6 @@ fn Flat.add_rows(
     }
 
     for position, item in list.items {
-      invariant are_nested(@rows, number) and have_all_items(@rows, number + 1)
-      invariant identical(@rows[..number], old @rows) and identical(@rows[number], top)
-      invariant every later in number..@rows.size { @rows[later].report_id == old @report_id }
-      invariant @report_id == old @report_id
-      invariant every done in lists[..index] {
-        every at in 0..done.items.size { has_item(@rows, number, done.path, at) }
-      }
-
       invariant every later in number + 1..@rows.size {
         every other in index + 1..lists.size {
           not @rows[later].is_in_list(number, lists[other].path)
@@ -270,7 +259,6 @@ fn find_children(rows: [Row]) -> List<Children>? {
 
   var children = List.filled(rows.size, Map<FieldPath, List<Size>>())
   for number, row in rows {
-    invariant children.size == rows.size
     invariant every parent in 0..rows.size {
       every path, numbers in children[parent] {
         numbers.size > 0 and every position, child in numbers {

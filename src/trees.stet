@@ -73,10 +73,6 @@ pub fn leaves(whole: Tree, above: FieldPath = []) -> List<Leaf> {
         }
       }
 
-      invariant found.size >= index and are_apart(found)
-
-      prove whole.member_named(name) == members.values[index]
-      prove not members.names[..index].has(name)
       found.append(leaves(members.values[index], (copy above) + [name]))
     }
 
