@@ -17,6 +17,9 @@ pub fn TableKey.child(self, path: FieldPath) -> TableKey {
 }
 
 pub fn TableKey.is_child_of(self, parent: TableKey) -> Bool {
+  claim result
+    == (@form == parent.form and @lists.last() is some(path) and @lists == parent.lists + [path])
+
   @form == parent.form and not @lists.is_empty() and @lists[..@lists.size - 1] == parent.lists
 }
 

@@ -30,13 +30,19 @@ pub type Tables = Map<TableKey, Layout>
 
 // Whether the row's table exists, and has a wide enough column for each of its cells.
 pub fn Row.fits(self, tables: Tables) -> Bool {
+  claim result == (tables.get(@table) is some(layout) and @has_columns_in(layout))
+
   tables.get(@table) is some(layout) and @fits_layout(layout)
 }
 
-pub fn Row.fits_layout(self, layout: Layout) -> Bool {
-  claim result == every path, value in @cells {
+spec fn Row.has_columns_in(self, layout: Layout) -> Bool {
+  every path, value in @cells {
     layout.columns.get(path) is some(column) and values.holds(column.kind, value.kind())
   }
+}
+
+pub fn Row.fits_layout(self, layout: Layout) -> Bool {
+  claim result == @has_columns_in(layout)
 
   @cells.all((path, value) => layout.accepts(path, value.kind()))
 }

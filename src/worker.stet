@@ -141,6 +141,8 @@ fn load_batches(batch_every: Duration) {
     }
   }
 
+  claim if succeeds { last Work.is_finished returned true }
+
   while not Work.is_finished() {
     _ = work_changed.wait_until(batch_every, () => Work.has_urgent_work() or Work.is_finished())
     if tasks.is_canceled() { fail warehouse.Canceled {} }
