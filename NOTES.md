@@ -10,9 +10,9 @@
 1. A column only ever widens. It's never dropped, renamed or narrowed.
 2. Every value that a clinic submitted can be recovered exactly from what was stored.
 3. No row is sent before its columns are confirmed, or while its table is being changed.
-4. Two different field paths never end up in the same column.
+4. Two different field paths never end up in the same column, and no field ends up in one of the loader's own.
 5. A report is acknowledged only once all its rows have landed, and sending it again never stores it twice.
-6. A table change holds up only the reports that have rows for that table.
+6. A table change holds up only the reports that have rows for that table, and a parked report is kept until it's answered.
 
 ## Other rules that a user would notice
 - A list is a stray too until it's common, and only then gets a child table.
@@ -28,6 +28,6 @@
 - Up to eight tables change at once, so `SQL_POOL`, if it's set, should be at least 9.
 - While the database is down or its disk is full, the worker keeps trying, and acknowledges nothing.
 - If the database rejects a change, every report that was parked for that change is answered `failed`.
-- If someone removes or narrows a column in the catalog while a worker runs, the reports that need that column, or a change to its table, are answered `failed` until the worker is restarted.
+- If someone removes or narrows a column in the catalog while a worker runs, a report is answered `failed` if it no longer fits, or if it waits for a change that doesn't bring that column back. Restarting the worker accepts the catalog as it is.
 - SIGTERM or Ctrl-C ends the input, and the worker finishes the reports that it has taken. Once the input has ended, a signal stops it at once.
 - Several workers may share a database, but one's batch may then wait for another's table change.

@@ -46,20 +46,39 @@ A column is `boolean`, `bigint`, `numeric`, `text` or `json`. A `bigint` widens 
 
 ## What's proved
 
-- When a table's layout grows, no column is dropped, renamed or narrowed, and whatever fitted still fits. Each field that was asked for then fits, unless the table is full.
-- No layout gives two field paths the same column.
-- A value that's encoded for a wide enough column decodes to the same value. That's still so after the column widens, given our description of how Postgres converts it.
-- Every row in a batch fits its table's confirmed layout, and its table isn't changing when the batch is made. The decision to park a report follows that same test, and nothing else. That a parked report comes back is only tested.
-- The worker answers `stored` for a line only after a load has returned that line as stored.
+The numbers are those of the rules in NOTES.md. The proofs are about calls that return, and none can see what an SQL statement does.
+
+1. **Columns only widen.** When a table's layout grows, no column is dropped, renamed or narrowed, and whatever fitted still fits. Each field that was asked for then fits, unless the table is full. The schedule never replaces a confirmed layout with one that has less. That the real tables and the catalog follow their layouts is only tested.
+2. **Values come back exactly.**
+   - Flattening puts every value of a report in exactly one place: the cell for its path, the overflow, or child rows with the right table, `_parent` and `_position`. It adds nothing.
+   - Rebuilding those rows, in any order, gives the same fields, apart from the order of an object's members.
+   - A value that's encoded for a wide enough column decodes to the same value. That's still so after the column widens, given our description of how Postgres converts it.
+   - The two ends are only tested: reading a line into a report and printing it, and moving rows into Postgres and out again. So is which type each value needs.
+3. **No row goes early.** Every row in a batch fits its table's confirmed layout, and its table isn't changing. Only the batch just made is loaded, and this worker starts no change in between. A load sends each row only after it has asked to hold that row's table, and found that the row fits. That the hold keeps other workers' changes out is only tested.
+4. **No column is shared.** No layout gives two field paths the same name, a name that's longer than the 63 bytes that Postgres keeps, or the name of one of the loader's or Postgres's own columns. A new table's name is short enough too. That the list of those columns is complete, and that tables get different names, is only tested.
+5. **An acknowledgment is earned.** The worker answers `stored` only after a load has returned that line as stored, and with the id of the report that it loaded for that line. Given what the ledger says, a batch's reports are rightly judged to be new, repeats or clashes, with no id new twice. Inserting a list of reports leaves none of their rows out. That a load acts on those verdicts, all in one transaction, is only tested.
+6. **Only the affected reports wait.**
+   - A report is parked only if its rows can't be sent, and only for a table that it has rows for.
+   - The schedule never loses or repeats a report. It keeps each one until it hands it over in a batch or with a change, and those that waited for a table go to the front of the queue when it's confirmed.
+   - Asked for a change, it gives one whenever one is due and fewer than eight are running.
+   - Unless the worker stops with an error, it answers each report in a batch. When it makes a change, it either gives that change's reports back to the schedule or answers them.
+   - That all this happens in time is only tested, as is the handing of a change from one task to another.
 
 ## What's only tested
 
-- That a whole report is rebuilt exactly from its rows, which type each value needs, and that each report is answered once.
-- All the SQL, on a real Postgres: that tables match their layouts, and that a report lands whole and once, through kills, outages and a second worker.
-- That no change starts while a batch is on its way, and that other tables keep loading during a slow one.
+Besides what's named above:
 
-At run time, each load checks its rows against the catalog once more, and `recover` checks what it rebuilt against a digest of what was submitted.
+- That each report is answered just once, and that the worker doesn't exit before that.
+- All the SQL, on a real Postgres: that a report lands whole and once through kills, outages, rejections and a second worker, that a load or a recovery waits for another worker's change, and that ids are locked in an order that can't deadlock.
+- That other tables keep loading during a slow change.
+- Which fields are strays, and which lines are refused.
+
+## What's checked at run time
+
+- Each load checks its rows against the catalog once more, and stores nothing if one doesn't fit.
+- A layout that's read from the catalog is checked against rule 4, and one that a change returns against rule 1.
+- `recover` checks each row's `_row`, `_parent` and `_position`, and then what it rebuilt against a digest of what was submitted.
 
 ## The code
 
-`src/worker.stet` runs the tasks, and `src/schedule.stet` decides what they do next. `src/rows.stet` flattens and rebuilds reports, `src/layouts.stet` and `src/values.stet` have the rules for columns, and `src/postgres/` has all the SQL.
+`src/worker.stet` runs the tasks, and `src/schedule.stet` decides what they do next. `src/rows.stet` flattens and rebuilds reports with the help of `src/trees.stet`, and `src/row_rules.stet` says what that has to achieve. `src/layouts.stet` and `src/values.stet` have the rules for columns, and `src/postgres/` has all the SQL.
