@@ -2,9 +2,10 @@
 import sql
 import tasks
 import server/scenarios {
-  CommandResult, becomes_true, consistently, run_command, set_peer, start_command,
+  CommandResult, becomes_true, consistently, run_command, set_peer, start_command, wait,
 }
 import server/test_db
+import ./postgres/locks { hold_locks_of }
 import ./samples { line }
 
 with scenarios
@@ -136,6 +137,28 @@ test "two workers at once agree on the tables, and store each report once" {
     results = tasks.map(own, one => run_command("load --common 1", "{one}\n{shared_report}"))
     expect results.all(result => result.exit_code == 0)
     expect run_command("recover a b c").stdout == "{own[0]}\n{own[1]}\n{shared_report}\n"
+  })
+}
+
+// This depends on the isolation level that main chooses, which the tests of storage don't use.
+test "a batch that waits for another worker's change goes into the widened column" {
+  with_loader(() => {
+    _ = run_command("load --common 1", line("a", "stock", `"n":"11"`))
+    (_, widening, waiting) = tasks.all(
+      () => with db.Db = test_db.of_scene() {
+        hold_locks_of("lock table report_stock in access share mode")
+      },
+      () => {
+        wait(500ms)
+        run_command("load", line("b", "stock", `"n":12`))
+      },
+      () => {
+        wait(1s)
+        run_command("load", line("c", "stock", `"n":"13"`))
+      },
+    )
+    expect widening.stdout == stored(1, "b") and waiting.stdout == stored(1, "c")
+    expect select("select n from report_stock order by _report") == [`"11"`, "12", `"13"`]
   })
 }
 

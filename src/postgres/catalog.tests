@@ -58,6 +58,14 @@ test "a table doesn't take the name of something else in the database" {
   })
 }
 
+test "a table doesn't take the name of a type" {
+  test_db.connect(db.all_read_committed(), connection => with db.Db = connection {
+    _ = db.execute(db.unchecked("create type report_stock as enum ()"))
+    _ = change_table(stock, need(["n"], :integer))
+    expect real_columns() == ["report_stock_2.n bigint"]
+  })
+}
+
 test "the reserved names are just the columns that a new table has" {
   test_db.connect(db.all_read_committed(), connection => with db.Db = connection {
     _ = change_table(stock, Needs.new())

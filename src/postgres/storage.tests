@@ -1,6 +1,7 @@
 import fake_net
 import tasks
 import server/test_db
+import ./locks { hold_locks_of }
 import ../fields { Census }
 import ../rows { flatten, unmet_needs }
 import ../samples { Atom, Members, report }
@@ -67,20 +68,24 @@ test "any reports are recovered exactly" (first: Members, second: Members) {
   })
 }
 
+test "rows that fill different columns keep their values when they're sent together" {
+  test_db.connect(db.all_read_committed(), connection => with db.Db = connection {
+    sent = [
+      report("a", "stock", `"items":[{"lot":"x"},{"qty":2},{}],"n":1`),
+      report("b", "stock", `"items":[3],"m":true`),
+      report("c", "stock", `"m":null,"n":2.50`),
+    ]
+    expect load(prepare(sent)).size == 3
+    for one in sent { expect recover(one.id) == one }
+  })
+}
+
 test "a batch still loads if another worker has widened its columns since" {
   test_db.connect(db.all_read_committed(), connection => with db.Db = connection {
     sent = report("a", "stock", `"n":"12"`)
     batch = prepare([sent])
     _ = prepare([report("b", "stock", `"n":12`)])
     expect load(batch).has(1) and recover("a") == sent
-  })
-}
-
-// Runs a statement in a transaction that keeps its locks for two seconds.
-fn hold_locks_of(statement: Sql) {
-  db.transaction_no_retry(tx => {
-    _ = tx.execute_and_count(db.unchecked(statement))
-    wait(2s)
   })
 }
 
