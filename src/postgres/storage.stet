@@ -20,6 +20,8 @@ data StrayEntry is sql.Row { report_id: Text, field: Text }
 // Loads a batch in one transaction, and returns the lines whose reports are now stored, whether by
 // this call or an earlier one. A line is left out if a different report has its id.
 pub fn load(batch: [Ready]) -> Set<Int> {
+  claim never uses send_rows except [insert_reports]
+
   entries = batch.map(ready => ledger_entry(ready.submission.report))
   db.transaction(tx => {
     new_ids = claim_ids(edit tx, entries)
