@@ -2,7 +2,7 @@
 import sql
 import tasks
 import server/scenarios {
-  CommandResult, becomes_true, consistently, run_command, set_peer, start_command, wait,
+  CommandResult, becomes_true, consistently, run_command, set_peer, start_command, wait, write_file,
 }
 import server/test_db
 import ./postgres/locks { hold_locks_of }
@@ -97,6 +97,27 @@ test "it exits with 2 if it can't start, or can't answer" {
     loader.close_output()
     loader.type_text(line("a", "stock", `"n":1`) + "\n")
     expect loader.wait_for_exit(1m) == 2
+  })
+}
+
+test "a load that a signal stops partway through a file doesn't exit with 0" {
+  with_loader(() => {
+    // Each report fills a batch, so one is being loaded and one is queued when the signal comes.
+    photo = "x".repeat(1 << 20)
+    lines = ["a", "b", "c"].map(id => line(id, "stock", "\"photo\":\"{photo}\""))
+    _ = run_command("load", line("first", "stock", `"n":1`))
+    write_file("reports", lines.join("\n"))
+    loader = start_command("load reports --common 9")
+    _ = tasks.all(
+      () => with db.Db = test_db.of_scene() { hold_locks_of("lock table report_stock") },
+      () => {
+        wait(1s)
+        loader.signal(:term)
+      },
+    )
+    exit_code = loader.wait_for_exit(1m)
+    expect loader.stdout() == stored(1, "a") + stored(2, "b")
+    expect exit_code == 1
   })
 }
 
