@@ -35,6 +35,9 @@ Load is cli.Cli {
 }
 
 fn load(options: Load) -> u8 {
+  // It reports success only if it has read its input to the end.
+  claim if succeeds and result == 0 { last io.Reader.read_line returned none }
+
   var input = io.reader_or_stdin(options.file?.path())
   with db.Db = provider.open(), Warehouse = Postgres {}, Sent = Tally {} {
     census = Census.new(options.common, storage.stray_sightings())
