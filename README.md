@@ -30,7 +30,7 @@ loader: 3 stored, 0 refused, 0 failed
 | `refused` | The line isn't a valid report, or a different report has its id. |
 | `failed` | The database rejected it, as when a view stops a column from widening. Put that right and send it again. |
 
-Keep a report until it's answered. Sending one twice is safe, and so is killing the worker. The exit code is 0 if everything was stored or recovered, 1 if something wasn't, and 2 if the program couldn't start, read or write.
+Keep a report until it's answered. Sending one twice is safe, and so is killing the worker. The exit code is 0 if everything was stored or recovered, 1 if something wasn't or a signal cut the input short, and 2 if the program couldn't start, read or write.
 
 | Option | Default | Sets |
 |-|-|-|
@@ -56,7 +56,7 @@ The numbers are those of the rules in NOTES.md. The proofs are about calls that 
    - The two ends are only tested: reading a line into a report and printing it, and moving rows into Postgres and out again. So is which type each value needs.
 3. **No row goes early.** Every row in a batch fits its table's confirmed layout, and its table isn't changing. Only the batch just made is loaded, and this worker starts no change in between. A load sends each row only after it has asked to hold that row's table, and found that the row fits. That the hold keeps other workers' changes out is only tested.
 4. **No column is shared.** No layout gives two field paths the same name, a name that's longer than the 63 bytes that Postgres keeps, or the name of one of the loader's or Postgres's own columns. A new table's name is short enough too. That the list of those columns is complete, and that tables get different names, is only tested.
-5. **An acknowledgment is earned.** The worker answers `stored` only after a load has returned that line as stored, and with the id of the report that it loaded for that line. Given what the ledger says, a batch's reports are rightly judged to be new, repeats or clashes, with no id new twice. Inserting a list of reports leaves none of their rows out. That a load acts on those verdicts, all in one transaction, is only tested.
+5. **An acknowledgment is earned.** The worker answers `stored` only after a load has returned that line as stored, and with the id of the report that it loaded for that line. Given what the ledger says, a batch's reports are rightly judged to be new, repeats or clashes, with no id new twice. Inserting a list of reports leaves none of their rows out. That a load acts on those verdicts, all in one transaction, is only tested. `load` exits with 0 only if it has read its input to the end.
 6. **Only the affected reports wait.**
    - A report is parked only if its rows can't be sent, and only for a table that it has rows for.
    - The schedule never loses or repeats a report. It keeps each one until it hands it over in a batch or with a change, and those that waited for a table go to the front of the queue when it's confirmed.

@@ -43,11 +43,11 @@ fn load(options: Load) -> u8 {
     census = Census.new(options.common, storage.stray_sightings())
     plan =
       Schedule.new(Limits { gather_for: options.gather_for }, catalog.confirmed_tables(), census)
-    worker.run(edit input, plan, options.batch_every)
+    has_read_all = worker.run(edit input, plan, options.batch_every)
 
     (refused, failed) = (Sent.count(:refused), Sent.count(:failed))
     Log.line("loader: {Sent.count(:stored)} stored, {refused} refused, {failed} failed")
-    if refused + failed == 0 { 0 } else { 1 }
+    if has_read_all and refused + failed == 0 { 0 } else { 1 }
   }
 }
 

@@ -31,9 +31,9 @@ fn started_changes(take request: queue.Request<Change>) -> queue.Response<Change
   StartedChanges.handle(request)
 }
 
-// Returns once the input has ended and every report that was read has been answered. If the input
-// can't be read, this fails only after that too.
-pub fn run(edit input: io.Reader, take plan: Schedule, batch_every: Duration) {
+// Returns once every report that was read has been answered. The result is false if a signal came
+// before the end of the input. If the input can't be read, this fails only after that too.
+pub fn run(edit input: io.Reader, take plan: Schedule, batch_every: Duration) -> Bool {
   // An id is acknowledged only after the database has said that the report with that id, on that
   // line, is stored.
   claim before answers.send(sent) {
@@ -55,12 +55,13 @@ pub fn run(edit input: io.Reader, take plan: Schedule, batch_every: Duration) {
   claim never uses Warehouse.load except [load_batches]
 
   with Work = plan, StartedChanges = queue.Queue<Change>.new(max_changes) {
-    (input_error, _, _) = tasks.all(
+    (ending, _, _) = tasks.all(
       () => receive(edit input),
       () => load_batches(batch_every),
       () => tasks.each_index(max_changes, _ => change_tables()),
     )
-    if input_error is some(e) { fail e }
+    if ending is :failed(e) { fail e }
+    ending is :read_all
   }
 }
 
@@ -80,15 +81,15 @@ spec fn is_part_of(part: [Ready], batch: [Ready]) -> Bool {
   }
 }
 
+type Ending = read_all | stopped | failed(io.Error)
+
 // A signal ends only the input, and the other tasks finish their work. One that comes later ends
 // the program, which is safe at any point.
-fn receive(edit input: io.Reader) -> io.Error? {
-  (input_error, signal) = sockets.until_signal([:int, :term], forever, () => {
+fn receive(edit input: io.Reader) -> Ending {
+  (ending, signal) = sockets.until_signal([:int, :term], forever, () => {
     read_reports(edit input) catch e {
-      return if e.reason is :canceled { none } else { some(e) }
+      if e.reason is :canceled { Ending.stopped } else { Ending.failed(e) }
     }
-
-    none
   })
 
   if signal is not none {
@@ -97,15 +98,20 @@ fn receive(edit input: io.Reader) -> io.Error? {
 
   Work.end_input()
   work_changed.wake_all()
-  input_error
+  ending
 }
 
-fn read_reports(edit input: io.Reader) {
+fn read_reports(edit input: io.Reader) -> Ending {
+  claim if succeeds and result is :read_all { last io.Reader.read_line returned none }
+
   var line = 0
-  while wait_for_room() and input.read_line() is some(bytes) {
+  while wait_for_room() {
+    bytes = input.read_line() else return :read_all
     line += 1
     if not bytes.trim().is_empty() { submit(line, bytes) }
   }
+
+  :stopped
 }
 
 // Returns false if the task is canceled. Reading a file never waits, so this also gives the other

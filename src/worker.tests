@@ -66,7 +66,7 @@ fn worker_main() -> u8 {
   var input = io.stdin()
   plan = Schedule.new(schedule.Limits { gather_for: 5s }, Map(), Census.new(1))
   with Warehouse = SlowWarehouse {}, answers.Sent = answers.Tally {} {
-    run(edit input, plan, 1s) catch e { return io.report(2, "{e}") }
+    _ = run(edit input, plan, 1s) catch e { return io.report(2, "{e}") }
   }
 
   0
