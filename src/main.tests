@@ -10,8 +10,10 @@ import ./samples { line }
 
 with scenarios
 
-fn with_loader(scene: fn()) {
-  test_db.run(main, catalog.Bookkeeping.steps, autostart: false, scene)
+fn with_loader(scene: fn()) { with_settings([], scene) }
+
+fn with_settings(settings: [Str], scene: fn()) {
+  test_db.run(main, catalog.Bookkeeping.steps, autostart: false, settings, scene)
 }
 
 fn select(query: Sql) -> List<Text> {
@@ -180,6 +182,37 @@ test "a batch that waits for another worker's change goes into the widened colum
     )
     expect widening.stdout == stored(1, "b") and waiting.stdout == stored(1, "c")
     expect select("select n from report_stock order by _report") == [`"11"`, "12", `"13"`]
+  })
+}
+
+test "changes that are stuck leave a connection for the batches" {
+  with_settings(["SQL_POOL=9"], () => {
+    forms = List.filled_by(8, n => "f{n}")
+    first = forms.map(form => line("{form} first", form, `"n":1`)) + [line("a", "other", `"n":1`)]
+    expect run_command("load --common 1", first.join("\n")).exit_code == 0
+
+    loader = start_command("load --batch-every 50ms --gather-for 50ms")
+    _ = tasks.all(
+      () => with db.Db = test_db.of_scene() {
+        hold_locks_of("""
+          lock table report_f0, report_f1, report_f2, report_f3, report_f4, report_f5, report_f6,
+            report_f7 in access share mode
+          """)
+      },
+      () => {
+        wait(300ms)
+        for form in forms {
+          loader.type_text(line("{form} wider", form, `"n":1.5`) + "\n")
+        }
+
+        wait(700ms)
+        loader.type_text(line("b", "other", `"n":2`) + "\n")
+        wait(700ms)
+        expect loader.stdout() == stored(9, "b")
+      },
+    )
+    loader.close_input()
+    expect loader.wait_for_exit(1m) == 0
   })
 }
 
