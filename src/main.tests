@@ -185,8 +185,8 @@ test "a batch that waits for another worker's change goes into the widened colum
   })
 }
 
-test "changes that are stuck leave a connection for the batches" {
-  with_settings(["SQL_POOL=9"], () => {
+test "changes that are stuck leave a connection for the batches, whatever the size of the pool" {
+  with_settings(["SQL_POOL={each(4..=11)}"], () => {
     forms = List.filled_by(8, n => "f{n}")
     first = forms.map(form => line("{form} first", form, `"n":1`)) + [line("a", "other", `"n":1`)]
     expect run_command("load --common 1", first.join("\n")).exit_code == 0
