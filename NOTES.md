@@ -25,7 +25,7 @@
 - A report's rows are numbered from 0, with each after its parent, and so are the positions in a list. `recover` counts a report as changed if its `_row`, `_parent` or `_position` values no longer agree with that.
 - Ids are shared by all forms. Of two different reports with one id, the first to land keeps it, which may be the later line if the earlier was parked. The other may already have caused a table change.
 - A batch goes early once 1 MB of reports is queued. The input pauses while 256 MB is unanswered. While it's paused or after it ends, batches and changes don't wait for their timers.
-- Up to eight tables change at once, so `SQL_POOL`, if it's set, should be at least 9.
+- Up to eight tables change at once. If `SQL_POOL` is under 11, the limit is three less than that, and `load` won't start if it's under 4.
 - While the database is down or its disk is full, the worker keeps trying, and acknowledges nothing.
 - If the database rejects a change, every report that was parked for that change is answered `failed`.
 - If someone removes or narrows a column in the catalog while a worker runs, a report is answered `failed` if it no longer fits, or if it waits for a change that doesn't bring that column back. Restarting the worker accepts the catalog as it is.

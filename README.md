@@ -60,7 +60,7 @@ The numbers are those of the rules in NOTES.md. The proofs are about calls that 
 6. **Only the affected reports wait.**
    - A report is parked only if its rows can't be sent, and only for a table that it has rows for.
    - The schedule never loses or repeats a report. It keeps each one until it hands it over in a batch or with a change, and those that waited for a table go to the front of the queue when it's confirmed.
-   - Asked for a change, it gives one whenever one is due and fewer than eight are running.
+   - Asked for a change, it gives one whenever one is due and fewer than its limit are running.
    - Unless the worker stops with an error, it answers each report in a batch. When it makes a change, it either gives that change's reports back to the schedule or answers them.
    - That all this happens in time is only tested, as is the handing of a change from one task to another.
 

@@ -39,10 +39,10 @@ fn load(options: Load) -> u8 {
   claim if succeeds and result == 0 { last io.Reader.read_line returned none }
 
   var input = io.reader_or_stdin(options.file?.path())
+  limits = Limits { gather_for: options.gather_for, changes: provider.change_limit() }
   with db.Db = provider.open(), Warehouse = Postgres {}, Sent = Tally {} {
     census = Census.new(options.common, storage.stray_sightings())
-    plan =
-      Schedule.new(Limits { gather_for: options.gather_for }, catalog.confirmed_tables(), census)
+    plan = Schedule.new(limits, catalog.confirmed_tables(), census)
     has_read_all = worker.run(edit input, plan, options.batch_every)
 
     (refused, failed) = (Sent.count(:refused), Sent.count(:failed))

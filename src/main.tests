@@ -216,6 +216,13 @@ test "changes that are stuck leave a connection for the batches, whatever the si
   })
 }
 
+test "a load won't start with too few connections for a change and a batch" {
+  with_settings(["SQL_POOL=3"], () => {
+    result = run_command("load", line("a", "stock", `"n":1`))
+    expect result.exit_code == 2 and result.stdout == "" and result.stderr.contains("SQL_POOL")
+  })
+}
+
 test "whatever fails, an acknowledged report is there, and sending everything again is safe" {
   with_loader(() => {
     first = `{"form":"stock","id":"a","n":1}` + "\n"

@@ -7,18 +7,21 @@ import ./layouts { Layout, Needs, TableKey }
 import ./reports { Report }
 import ./rows { Flat, Row, Tables, flatten, has_rows_for, unmet_needs }
 
-// How many tables may be changing at once. Each change takes a database connection.
+// The most tables that are ever changing at once.
 pub const max_changes = 8
 
 pub data Limits {
   // How long a table gathers needs before it's changed.
   gather_for: Duration,
+  // How many tables may be changing at once. Each change takes a database connection.
+  changes: ChangeLimit = max_changes,
   // A batch ends with the report that brings it to this size.
   batch_bytes: ByteLimit = 1 << 20,
   // The input is paused while this much is unanswered.
   unanswered_bytes: ByteLimit = 256 << 20,
 }
 
+pub type ChangeLimit = Int where 1 <= it <= max_changes
 pub type ByteLimit = Int where it > 0
 
 // A report, and the line of the input that it was on.
@@ -103,7 +106,7 @@ fn Schedule.can_more_arrive(self) -> Bool {
 }
 
 fn Schedule.can_start_change(self) -> Bool {
-  not @gathering.is_empty() and @changing.size < max_changes
+  not @gathering.is_empty() and @changing.size < @limits.changes
 }
 
 spec fn Schedule.can_send(self, rows: [Row]) -> Bool {
@@ -212,7 +215,7 @@ fn Schedule.gather(edit self, table: TableKey, needs: Needs, now: MonotonicTime)
 pub fn Schedule.start_change(edit self, now: MonotonicTime) -> Change? {
   // A change starts whenever there's room for one, and one is due or nothing more can join it.
   claim (result is not none)
-    == ((old @changing).size < 8 and any _, change in old @gathering {
+    == ((old @changing).size < @limits.changes and any _, change in old @gathering {
       change.due <= now or (not (old self).can_more_arrive() and (old @queued).is_empty())
     })
 

@@ -1,10 +1,11 @@
 // Opens the database, and provides the Warehouse port from it.
 import error
+import settings
 import server/db
 import ./catalog
 import ./storage
 import ../layouts { Needs, TableKey }
-import ../schedule { Ready, max_changes }
+import ../schedule { ChangeLimit, Ready, max_changes }
 import ../warehouse { Warehouse }
 
 pub fn open() -> db.Database {
@@ -15,6 +16,15 @@ pub fn open() -> db.Database {
   database.idle_transaction_timeout = 1m     // Encoding a very large report takes some seconds.
   database.migrate<catalog.Bookkeeping>()
   database
+}
+
+// The library keeps two connections back from transactions, and the batches need one.
+const other_connections = 3
+
+// Returns how many tables can be changing without a batch having to wait for a connection.
+pub fn change_limit() -> ChangeLimit {
+  pool = settings.int("SQL_POOL", min: other_connections + 1) else return max_changes
+  min(pool - other_connections, max_changes)
 }
 
 pub data Postgres {}
