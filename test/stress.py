@@ -97,6 +97,12 @@ def the_largest_rows_and_values_fit():
     ])
 
 
+def a_report_can_take_more_than_one_statement():
+    """The database library won't send a statement whose values are over 256 MB."""
+    sparse_rows = [{f"f{n % 300}": 1} for n in range(250_000)]
+    load_and_check([report("sparse", "sparse", items=sparse_rows)])
+
+
 def give_up(*_):
     raise TimeoutError("the script is stuck")
 
@@ -107,6 +113,7 @@ try:
     other_tables_load_during_a_blocked_change()
     a_killed_load_can_be_run_again()
     the_largest_rows_and_values_fit()
+    a_report_can_take_more_than_one_statement()
 finally:
     for child in children:
         child.kill()
