@@ -25,6 +25,7 @@
 - A report's rows are numbered from 0, with each after its parent, and so are the positions in a list. `recover` counts a report as changed if its `_row`, `_parent` or `_position` values no longer agree with that.
 - Ids are shared by all forms. Of two different reports with one id, the first to land keeps it, which may be the later line if the earlier was parked. The other may already have caused a table change.
 - A batch goes early once 1 MB of reports is queued. The input pauses while 256 MB is unanswered. While it's paused or after it ends, batches and changes don't wait for their timers.
+- A report of over about 200 MB may be answered `failed`, since no statement can carry more than 256 MB.
 - Up to eight tables change at once. If `SQL_POOL` is under 11, the limit is three less than that, and `load` won't start if it's under 4.
 - While the database is down or its disk is full, the worker keeps trying, and acknowledges nothing.
 - If the database rejects a change, every report that was parked for that change is answered `failed`.

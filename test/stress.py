@@ -98,15 +98,15 @@ def the_largest_rows_and_values_fit():
 
 
 def a_report_can_take_more_than_one_statement():
-    """The database library won't send a statement whose values are over 256 MB. These are the
-    things that are sent more often than a report has them: nulls, its id and its names."""
-    sparse_rows = [{f"f{n % 300}": 1} for n in range(250_000)]
-    load_and_check([report("sparse", "sparse", items=sparse_rows)])
+    """The database library won't send a statement whose values are over 256 MB. An id is sent with
+    each row, and a name with each stray below it. slow/limits.py tries nulls."""
     load_and_check([report("i" * 2000, "ids", items=list(range(140_000)))])
 
     strays = [report("strays", "strays", **{"n" * 3000: {f"f{n}": 1 for n in range(90_000)}})]
     run(PROGRAM, "load", lines=strays)
     check_recovered(strays)
+    counted = run(*PSQL, "-c", "select count(*) from loader_strays where report_id = 'strays'")
+    assert counted == "90000\n"
 
 
 def give_up(*_):

@@ -14,6 +14,11 @@ import ../rows { Parent, Row, rebuild }
 import ../schedule { Ready }
 import ../values
 
+// The library won't send a statement of over 256 MB. A row adds at most about 4 KB to its values,
+// for its id and its nulls, but a stray's path may be of any size.
+const rows_per_statement = 10_000
+const stray_bytes_per_statement = 1 << 20
+
 data LedgerEntry is sql.Row { id: Text, form: Text, digest: Text }
 data StrayEntry is sql.Row { report_id: Text, field: Text }
 
@@ -126,16 +131,14 @@ fn insert_reports(edit tx: db.Tx, batch: [read Ready]) {
   // No row is left out.
   claim if succeeds {
     every ready in batch {
-      every row in ready.flat.rows {
-        any send_rows(_, _, rows) returned _ { has_row(rows, row) }
-      }
+      every row in ready.flat.rows { is_sent(row) }
     }
   }
 
   grouped = rows_by_table(batch)
   for key, rows in grouped {
     invariant every done, group in grouped {
-      _rest.has(done) or any send_rows(_, _, sent) returned _ { identical(sent, group) }
+      _rest.has(done) or every row in group { is_sent(row) }
     }
 
     table = catalog.hold_table(edit tx, key)
@@ -143,10 +146,33 @@ fn insert_reports(edit tx: db.Tx, batch: [read Ready]) {
       rows.all(row => row.fits_layout(table.layout)),
       "a confirmed column has been removed or narrowed",
     )
-    send_rows(edit tx, table, rows)
+    send_in_parts(edit tx, table, rows)
   }
 
   insert_strays(edit tx, batch)
+}
+
+fn send_in_parts(edit tx: db.Tx, table: StoredTable, rows: [read Row]) {
+  claim before send_rows(_, to, part) {
+    identical(to, table) and every row in part { has_row(rows, row) }
+  }
+
+  claim if succeeds {
+    every row in rows { is_sent(row) }
+  }
+
+  var sent = 0
+  while sent < rows.size {
+    invariant every row in rows[..sent] { is_sent(row) }
+
+    part = rows[sent..].first_items(rows_per_statement)
+    send_rows(edit tx, table, part)
+    sent += part.size
+  }
+}
+
+spec fn is_sent(row: Row) -> Bool {
+  any send_rows(_, _, rows) returned _ { has_row(rows, row) }
 }
 
 spec fn has_row(rows: [read Row], row: Row) -> Bool {
@@ -171,15 +197,26 @@ fn rows_by_table(batch: [read Ready]) -> Map<TableKey, List<read Row>> {
 }
 
 fn insert_strays(edit tx: db.Tx, batch: [read Ready]) {
-  var ids = List<Text>(), strays = List<Text>()
+  var ids = List<Text>(), strays = List<Text>(), bytes = 0
   for ready in batch {
     for field in ready.flat.strays {
+      if bytes >= stray_bytes_per_statement {
+        send_strays(edit tx, replace(edit ids, []), replace(edit strays, []))
+        bytes = 0
+      }
+
+      stray = json.encode(field)
+      bytes += ready.flat.report_id.size + stray.size
       ids.push(ready.flat.report_id)
-      strays.push(json.encode(field))
+      strays.push(stray)
     }
   }
 
-  tx.execute("""
+  if not ids.is_empty() { send_strays(edit tx, ids, strays) }
+}
+
+fn send_strays(edit tx: db.Tx, ids: [Text], strays: [Text]) {
+  _ = tx.execute_and_count("""
     insert into loader_strays (report_id, field)
     select * from unnest({ids}::text[], {strays}::text[])
     """)
