@@ -23,4 +23,16 @@ def a_long_list_fits_in_a_wide_table():
     assert run("recover", "sparse") == sparse
 
 
+def a_form_can_have_more_tables_than_a_transaction_can_lock(count=17_000):
+    """A list for each medicine makes a table for each. The count suits Postgres's defaults."""
+    def reports(prefix):
+        return [report(f"{prefix}{n}", "stock", lots={f"drug{n}": [1]}) for n in range(count)]
+
+    first = reports("a")
+    for start in range(0, count, 1000):
+        run("load", "--common", "1", lines=first[start:start + 1000])
+    assert run("recover", "a1") == first[1]
+
+
 a_long_list_fits_in_a_wide_table()
+a_form_can_have_more_tables_than_a_transaction_can_lock()
