@@ -117,6 +117,32 @@ test "a load or a recovery that meets another worker's change uses the widened c
   })
 }
 
+// Postgres has room for only so many locks, and a form may have any number of tables.
+test "a recovery holds one table at a time" {
+  test_db.connect(db.all_read_committed(), connection => with db.Db = connection {
+    sent = report("a", "stock", `"items":[{"lots":[1]}],"n":1`)
+    _ = load(prepare([sent]))
+    names: List<Text> = ["report_stock", "report_stock_items", "report_stock_items_lots"]
+    stuck_at = names[each(0..3)]
+    (_, recovered, held) = tasks.all(
+      () => hold_locks_of("lock table {sql.any_name(stuck_at)}"),
+      () => {
+        wait(500ms)
+        recover("a")
+      },
+      () => {
+        wait(1s)
+        db.all<Text>("""
+          select distinct relname::text from pg_locks join pg_class on oid = relation
+          where relkind = 'r' and starts_with(relname, 'report_') and mode = 'AccessShareLock'
+            and database = (select oid from pg_database where datname = current_database())
+          """)
+      },
+    )
+    expect recovered == sent and held == [stuck_at]
+  })
+}
+
 // Two batches that each held an id while they waited for the other's would deadlock.
 test "a batch that waits for an id holds none that sorts after it" {
   test_db.connect(db.all_read_committed(), connection => with db.Db = connection {
