@@ -52,8 +52,9 @@ pub fn confirmed_tables() -> Tables {
   })
 }
 
-internal fn tables_of_form(edit tx: db.Tx, form: Str) -> List<TableKey> {
-  table_entries(edit tx).map(entry => entry.key()).filter(key => key.form == form)
+internal fn tables_of_form(form: Str) -> List<TableKey> {
+  entries = db.snapshot(tx => table_entries(edit tx))
+  entries.map(entry => entry.key()).filter(key => key.form == form)
 }
 
 fn table_entries(edit tx: db.Tx) -> List<TableEntry> {

@@ -259,17 +259,18 @@ pub data Altered {}
 
 // Rebuilds a report from its rows, or returns none if no report has that id.
 pub fn recover(id: Str) -> Report? {
-  db.transaction(tx => {
-    entry = try tx.one<LedgerEntry>("select * from loader_reports where id = {id}")
-    var found = List<Row>()
-    for key in catalog.tables_of_form(edit tx, entry.form) {
-      found.append(select_rows(edit tx, key, id))
-    }
+  entry = try db.one<LedgerEntry>("select * from loader_reports where id = {id}")
 
-    report = Report.new(entry.id, entry.form, rebuild(found) else fail Altered {})
-    if report.digest() != entry.digest { fail Altered {} }
-    some(report)
-  })
+  // A form may have more tables than one transaction can lock. The rows were committed with the
+  // entry and never change, so they needn't be read together.
+  var found = List<Row>()
+  for key in catalog.tables_of_form(entry.form) {
+    found.append(db.transaction(tx => select_rows(edit tx, key, id)))
+  }
+
+  report = Report.new(entry.id, entry.form, rebuild(found) else fail Altered {})
+  if report.digest() != entry.digest { fail Altered {} }
+  report
 }
 
 fn select_rows(edit tx: db.Tx, key: TableKey, id: Str) -> List<Row> {
