@@ -33,6 +33,9 @@ def a_form_can_have_more_tables_than_a_transaction_can_lock(count=17_000):
         run("load", "--common", "1", lines=first[start:start + 1000])
     assert run("recover", "a1") == first[1]
 
+    # These make one batch.
+    assert run("load", lines=reports("b")).count('"stored"') == count
+
 
 a_long_list_fits_in_a_wide_table()
 a_form_can_have_more_tables_than_a_transaction_can_lock()
