@@ -64,6 +64,19 @@ test "fields that a full table has no room for go in the overflow" {
   expect row.fits(tables) and row.overflow?.json() == `{"f300":300}`
 }
 
+test "a report has rows for at most 1,000 tables, and its other lists go in the overflow" {
+  lists = List.filled_by(1200, n => "\"l{n}\":[{n}]")
+  members = each(
+    lists.join(","),
+    "\"items\":[" + lists.map(list => "\{{list}}").join(",") + "]",
+    List.filled_by(600, n => "\"l{n}\":[[1],[2]]").join(","),
+  )
+  sent = report("a", "stock", members)
+  rows = flatten(sent, Map(), census_of(1, [sent])).rows
+  expect Set.of(rows.map(row => copy row.table)).size == 1000
+  expect Report.new(sent.id, sent.form, try rebuild(rows)) == sent
+}
+
 test "any report fits after one change to each table, and is rebuilt exactly" (
   samples_sent: List<Members>,
 ) {

@@ -128,6 +128,9 @@ fn insert_reports(edit tx: db.Tx, batch: [read Ready]) {
       and every row in rows { row.table == key and row.fits_layout(table.layout) }
   }
 
+  // It takes no more locks than Postgres has room for: 6,400 by default, at up to four a table.
+  claim catalog.hold_table.calls.size <= 1000
+
   // No row is left out.
   claim if succeeds {
     every ready in batch {
