@@ -19,6 +19,7 @@
 - `null`, `{}` and `[]` always go in the overflow, and don't make a field common. An SQL null just means that the column has no value for that row.
 - A number with an exponent, a negative zero, a number of over 16,383 characters and a text with a NUL need a `json` column, since Postgres's other types would alter or reject them.
 - A table has at most 300 field columns, so that any row fits in a Postgres page. Further fields go in the overflow.
+- A report has rows for at most 1,000 tables, so that Postgres has room for its locks. Its further lists go in the overflow.
 - A name keeps only ASCII letters, digits and Devanagari, and is cut to 52 bytes. If it's taken, it gets `_2`, `_3` and so on.
 - A report is refused if it repeats a name in an object, has half of a surrogate pair, or nests more than 100 levels. Its id and form have to be strings of 1 to 2,000 bytes with no NUL.
 - Blank lines are counted but not answered. A line that isn't a valid report is answered without an id.

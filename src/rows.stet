@@ -47,8 +47,16 @@ pub fn Row.fits_layout(self, layout: Layout) -> Bool {
   @cells.all((path, value) => layout.accepts(path, value.kind()))
 }
 
-// `strays` are the fields that are in an overflow column because they're still rare.
-pub data Flat { report_id: Text, rows: List<Row> = [], strays: Set<Field> = Set() }
+// A report is loaded in one transaction, and Postgres has room for only so many locks.
+pub const max_tables_per_load = 1000
+
+pub data Flat {
+  report_id: Text,
+  rows: List<Row> = [],
+  // The fields that are in an overflow column because they're still rare.
+  strays: Set<Field> = Set(),
+  child_tables: Set<TableKey> = Set(),
+}
 
 // A field becomes a cell, and a list becomes child rows, if it has a place in the database or is
 // common enough to be given one. So the rows may not fit until their tables have been changed.
@@ -88,7 +96,7 @@ fn Flat.add_rows(
 
   number = @rows.size
   var row = Row { report_id: @report_id, table, number, parent, source: proof_only(whole) }
-  lists = row.fill(whole, tables, census, edit @strays)
+  lists = row.fill(whole, tables, census, edit @strays, edit @child_tables)
   @rows.push(row)
   for index, list in lists {
     invariant are_nested(@rows, number) and have_all_items(@rows, number + 1)
@@ -132,6 +140,7 @@ fn Row.fill(
   tables: Tables,
   census: Census,
   edit strays: Set<Field>,
+  edit child_tables: Set<TableKey>,
 ) -> List<ChildList> {
   from whole
   proved require @source == whole and @cells.is_empty() and @overflow is none
@@ -186,7 +195,8 @@ fn Row.fill(
       @cells[leaf.path] = value
     } else if leaf.value is :list(items)
         and not items.is_empty()
-        and earns_table(@table.child(leaf.path), tables, census) {
+        and earns_table(@table.child(leaf.path), tables, census, child_tables) {
+      child_tables.add(@table.child(leaf.path))
       lists.push(ChildList { path: leaf.path, items })
     } else {
       if not put(edit @overflow, leaf.path, leaf.value) { panic("leaves don't overlap") }
@@ -206,8 +216,10 @@ fn earns_column(table: TableKey, path: FieldPath, layout: read Layout?, census: 
   census.is_common(:value(table, path))
 }
 
-fn earns_table(table: TableKey, tables: Tables, census: Census) -> Bool {
-  tables.has(table) or census.is_common(:list(table))
+// `used` has the child tables that the report has rows for so far.
+fn earns_table(table: TableKey, tables: Tables, census: Census, used: Set<TableKey>) -> Bool {
+  has_room = used.has(table) or used.size < max_tables_per_load - 1
+  has_room and (tables.has(table) or census.is_common(:list(table)))
 }
 
 fn add_strays(table: TableKey, leaf: Leaf, census: Census, edit strays: Set<Field>) {

@@ -109,6 +109,13 @@ def a_report_can_take_more_than_one_statement():
     assert counted == "90000\n"
 
 
+def a_batch_is_split_if_it_has_too_many_tables():
+    load_and_check([
+        report(f"lots{half}", "lots", **{f"drug{half}_{n}": [1] for n in range(501)})
+        for half in range(2)
+    ])
+
+
 def give_up(*_):
     raise TimeoutError("the script is stuck")
 
@@ -120,6 +127,7 @@ try:
     a_killed_load_can_be_run_again()
     the_largest_rows_and_values_fit()
     a_report_can_take_more_than_one_statement()
+    a_batch_is_split_if_it_has_too_many_tables()
 finally:
     for child in children:
         child.kill()

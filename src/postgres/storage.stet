@@ -10,7 +10,7 @@ import ./catalog { StoredTable }
 import ../fields { Field, Sighting }
 import ../layouts { Layout, TableKey }
 import ../reports { Report }
-import ../rows { Parent, Row, rebuild }
+import ../rows { Parent, Row, max_tables_per_load, rebuild }
 import ../schedule { Ready }
 import ../values
 
@@ -139,6 +139,9 @@ fn insert_reports(edit tx: db.Tx, batch: [read Ready]) {
   }
 
   grouped = rows_by_table(batch)
+
+  // The worker then splits the batch, and no one report has this many.
+  error.check(grouped.size <= max_tables_per_load, "a batch has rows for too many tables")
   for key, rows in grouped {
     invariant every done, group in grouped {
       _rest.has(done) or every row in group { is_sent(row) }
