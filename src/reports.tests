@@ -53,3 +53,8 @@ fn nested(levels: Size) -> Text {
 
 expect parse(nested(100)).json() == nested(100)
 expect parse(nested(101)) fails Invalid { .. }
+
+test "a small report that would flatten into a huge one is refused" {
+  zeros = List.filled(20_000, "0").join(",")
+  expect parse(samples.line("a", "f", "\"{"k".repeat(40_000)}\":[{zeros}]")) fails Invalid { .. }
+}
