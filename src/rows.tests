@@ -106,3 +106,38 @@ test "a row has to be in a table below its parent's" {
   rows[1].table = TableKey { form: "stock", lists: [["other"], ["items"]] }
   expect rebuild(rows) is none
 }
+
+fn key_bytes(table: TableKey) -> Int {
+  table.form.size + table.lists.sum(path => path.join("").size)
+}
+
+// How much of a flattened report is copies of its id, its form and its names.
+fn copied_bytes(flat: Flat) -> Int {
+  in_rows = flat.rows.sum(row => {
+    row.report_id.size + key_bytes(row.table) + row.cells.keys().sum(path => path.join("").size)
+  })
+
+  in_rows + flat.strays.keys().sum(field => match field {
+    :value(table, path) => key_bytes(table) + path.join("").size
+    :list(table) => key_bytes(table)
+  })
+}
+
+test "a report flattens to a size in proportion to its own, or else it has long names and is refused" {
+  (size, count) = (each(990, 2000, 20_000), each(1, 3000))
+  long = "x".repeat(size)
+  (id, form, name) = each((long[..], "f", "n"), ("a", long[..], "n"), ("a", "f", long[..]))
+  value = each(
+    "[" + List.filled(count, "0").join(",") + "]",
+    "[" + List.filled(count, "[0]").join(",") + "]",
+    "\{" + List.filled_by(count, n => "\"{n}\":0").join(",") + "}",
+    "[\{\"a\":\{" + List.filled_by(count, n => "\"{n}\":[0]").join(",") + "}}]",
+  )
+  line = samples.line(id, form, "\"{name}\":{value}")
+  sent = reports.parse(line) catch _ {
+    expect size > 1000
+    return
+  }
+
+  expect copied_bytes(flatten(sent, Map(), census_of(each(1, 2), [sent]))) <= 500 * line.size
+}
