@@ -22,6 +22,7 @@
 - A report has rows for at most 1,000 tables, so that Postgres has room for its locks. Its further lists go in the overflow.
 - A name keeps only ASCII letters, digits and Devanagari, and is cut to 52 bytes. If it's taken, it gets `_2`, `_3` and so on.
 - A report is refused if it repeats a name in an object, has half of a surrogate pair, or nests more than 100 levels. Its id and form have to be strings of 1 to 2,000 bytes with no NUL.
+- A report is also refused if writing its id, form and names beside each value would make it 500 times as large. That can't happen unless they come to over 1,000 bytes for some value.
 - Blank lines are counted but not answered. A line that isn't a valid report is answered without an id.
 - A report's rows are numbered from 0, with each after its parent, and so are the positions in a list. `recover` counts a report as changed if its `_row`, `_parent` or `_position` values no longer agree with that.
 - Ids are shared by all forms. Of two different reports with one id, the first to land keeps it, which may be the later line if the earlier was parked. The other may already have caused a table change.

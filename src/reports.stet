@@ -9,6 +9,10 @@ const max_label_bytes = 2000
 // The depth to which the JSON library reads a tree back.
 const max_nesting = 100
 
+// Flattening copies a value's id, form and names for it, and those copies may take this many times
+// the report's own size. A value takes two bytes, so labels of 1,000 bytes in all are always fine.
+const max_growth = 500
+
 pub type Report {
   pub readonly id: Text,
   pub readonly form: Text,
@@ -30,7 +34,31 @@ pub fn parse(line: [u8]) -> Report {
 
   id = take_label(edit tree, "id")
   form = take_label(edit tree, "form")
-  Report.new(id, form, tree)
+  copied = label_bytes(tree, id.size + form.size)
+  report = Report.new(id, form, tree)
+  if copied > max_growth * report.size() {
+    fail Invalid { reason: "its id, form or names are too long for so many values" }
+  }
+
+  report
+}
+
+// Adds up the size of the labels that lead to each list and each leaf. `above` is the size of those
+// that lead to `tree`.
+fn label_bytes(tree: json.Tree, above: Int) -> Int {
+  match tree {
+    // allow(deep-input): parse limits the nesting.
+    :list(items) => above + items.sum(item => label_bytes(item, above))
+    :object(members) if not members.names.is_empty() => {
+      var total = 0
+      for index, name in members.names {
+        total += label_bytes(members.values[index], above + name.size)
+      }
+
+      total
+    }
+    else => above
+  }
 }
 
 fn take_label(edit tree: json.Tree, name: Str) -> Text {
