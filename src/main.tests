@@ -274,6 +274,15 @@ test "a worker won't go on with a table that has lost a column since it was conf
   })
 }
 
+test "a report isn't acknowledged if its table wouldn't keep it as it was sent" {
+  with_loader(() => {
+    _ = run_command("load --common 1", line("a", "stock", `"n":1.25`))
+    execute("alter table report_stock alter n type numeric(10, 2)")
+    result = run_command("load", line("b", "stock", `"n":1.255`))
+    expect result.stdout.starts_with(`{"line":1,"id":"b","status":"failed"`)
+  })
+}
+
 test "if Postgres rejects one row, none of its report lands, and the rest of the batch does" {
   with_loader(() => {
     _ = run_command("load --common 1", line("a", "stock", `"items":[1]`))
