@@ -179,6 +179,35 @@ test "nothing of a batch is stored if one of its cells has no column, or too nar
   })
 }
 
+test "whatever someone has done to a table, a report is stored exactly or not at all" {
+  test_db.connect(db.all_read_committed(), connection => with db.Db = connection {
+    _ = load(prepare([report("a", "stock", `"amount":0.5,"any":1e3,"name":"x","spare":1`)]))
+    _ = db.execute(db.unchecked("""
+      create function meddle() returns trigger language plpgsql as $$ begin
+        if tg_argv[0] = 'skip' then return null; end if;
+        new.name = upper(new.name);
+        return new;
+      end $$
+      """))
+    edits: List<Sql> = [
+      "alter table report_stock alter amount type numeric(10, 2)",
+      "alter table report_stock alter amount type bigint",
+      "alter table report_stock alter amount type real",
+      `alter table report_stock alter "any" type jsonb`,
+      "alter table report_stock alter _overflow type jsonb",
+      "alter table report_stock alter name type varchar(2)",
+      "alter table report_stock alter spare set default 0",
+      "create trigger t before insert on report_stock for each row execute function meddle(skip)",
+      "create trigger t before insert on report_stock for each row execute function meddle(shout)",
+    ]
+    _ = db.execute(db.unchecked(edits[each(0..9)]))
+
+    sent = report("b", "stock", `"amount":1.23456789,"any":2e3,"name":"ab  ","rare":3e3`)
+    is_stored = load(prepare([sent], 2)).has(1) catch error.Error(_) { false }
+    expect recover("b") == if is_stored { some(sent) } else { none }
+  })
+}
+
 test "a report is stored once, and a different one can't take its id" {
   test_db.connect(db.all_read_committed(), connection => with db.Db = connection {
     sent = report("a", "stock", `"n":1`)
