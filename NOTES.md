@@ -32,5 +32,6 @@
 - While the database is down or its disk is full, the worker keeps trying, and acknowledges nothing.
 - If the database rejects a change, every report that was parked for that change is answered `failed`.
 - If someone removes or narrows a column in the catalog while a worker runs, a report is answered `failed` if it no longer fits, or if it waits for a change that doesn't bring that column back. Restarting the worker accepts the catalog as it is.
+- If someone changes a real table so that it would alter or drop a report's rows as they're inserted, as a rounding type or a trigger can, that report is answered `failed`.
 - SIGTERM or Ctrl-C ends the input, and the worker finishes the reports that it has taken. It then exits with 1, since there may have been more. Once the input has ended, a signal stops it at once.
 - Several workers may share a database, but one's batch may then wait for another's table change.

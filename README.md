@@ -76,6 +76,7 @@ Besides what's named above:
 ## What's checked at run time
 
 - Each load checks its rows against the catalog once more, and stores nothing if one doesn't fit.
+- Each insert compares the rows that landed with those that were sent, and the batch is rolled back if they differ.
 - A layout that's read from the catalog is checked against rule 4, and one that a change returns against rule 1.
 - `recover` checks each row's `_row`, `_parent` and `_position`, and then what it rebuilt against a digest of what was submitted.
 

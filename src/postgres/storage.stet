@@ -239,17 +239,31 @@ fn send_rows(edit tx: db.Tx, table: StoredTable, rows: [read Row]) {
     "{rows.map(row => row.parent?.position)}::bigint[]",
     "{rows.map(row => row.overflow?.json())}::text[]::json[]",
   ]
+  var unfilled = List<Sql>(), selected: List<Sql> = ["*"]
   for path, column in table.layout.columns {
     cells = rows.map(row => row.cells.get(path)?.encode(column.kind))
-    if cells.all(cell => cell is none) { continue }
-    names.push(sql.any_name(column.name))
-    arrays.push("{cells}::text[]::{catalog.sql_type(column.kind)}[]")
+    if cells.all(cell => cell is none) {
+      unfilled.push(sql.any_name(column.name))
+      selected.push("null::{catalog.sql_type(column.kind)}")
+    } else {
+      names.push(sql.any_name(column.name))
+      arrays.push("{cells}::text[]::{catalog.sql_type(column.kind)}[]")
+    }
   }
 
-  _ = tx.execute_and_count(db.unchecked("""
-    insert into {sql.any_name(table.name)} ({Sql.join(names, ", ")})
-    select * from unnest({Sql.join(arrays, ", ")})
+  // If someone has changed a column's type or added a trigger, Postgres may alter or drop a row
+  // without an error. So this compares what landed with what was sent.
+  columns = Sql.join(names + unfilled, ", ")
+  altered = tx.execute_one<Int>(db.unchecked("""
+    with sent ({columns}) as (
+      select {Sql.join(selected, ", ")} from unnest({Sql.join(arrays, ", ")})
+    ), landed as (
+      insert into {sql.any_name(table.name)} ({columns}) select * from sent
+      returning row({columns})::text
+    )
+    select count(*) from (select row({columns})::text from sent except table landed) as altered
     """))
+  error.check(altered == 0, "a table doesn't keep its rows as they're sent")
 }
 
 // Returns the reports that each stray field has been stored with, so that a restart keeps count.
