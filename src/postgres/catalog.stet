@@ -52,9 +52,10 @@ pub fn confirmed_tables() -> Tables {
   })
 }
 
-internal fn tables_of_form(form: Str) -> List<TableKey> {
+// Returns each table's key and name.
+internal fn tables_of_form(form: Str) -> List<(TableKey, Text)> {
   entries = db.snapshot(tx => table_entries(edit tx))
-  entries.map(entry => entry.key()).filter(key => key.form == form)
+  entries.map(entry => (entry.key(), copy entry.name)).filter(((key, _)) => key.form == form)
 }
 
 fn table_entries(edit tx: db.Tx) -> List<TableEntry> {

@@ -284,13 +284,21 @@ pub fn recover(id: Str) -> Report? {
   // A form may have more tables than one transaction can lock. The rows were committed with the
   // entry and never change, so they needn't be read together.
   var found = List<Row>()
-  for key in catalog.tables_of_form(entry.form) {
-    found.append(db.transaction(tx => select_rows(edit tx, key, id)))
+  for (key, name) in catalog.tables_of_form(entry.form) {
+    if has_rows_of(name, id) {
+      found.append(db.transaction(tx => select_rows(edit tx, key, id)))
+    }
   }
 
   report = Report.new(entry.id, entry.form, rebuild(found) else fail Altered {})
   if report.digest() != entry.digest { fail Altered {} }
   report
+}
+
+// This is much cheaper than holding the table, which takes a commit.
+fn has_rows_of(table: Str, id: Str) -> Bool {
+  query: Sql = "select 1 from {sql.any_name(table)} where _report = {id} limit 1"
+  db.one<Int>(db.unchecked(query)) is not none
 }
 
 fn select_rows(edit tx: db.Tx, key: TableKey, id: Str) -> List<Row> {
