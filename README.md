@@ -58,7 +58,7 @@ The numbers are those of the rules in NOTES.md. The proofs are about calls that 
 4. **No column is shared.** No layout gives two field paths the same name, a name that's longer than the 63 bytes that Postgres keeps, or the name of one of the loader's or Postgres's own columns. A new table's name is short enough too. That the list of those columns is complete, and that tables get different names, is only tested.
 5. **An acknowledgment is earned.** The worker answers `stored` only after a load has returned that line as stored, and with the id of the report that it loaded for that line. Given what the ledger says, a batch's reports are rightly judged to be new, repeats or clashes, with no id new twice. Inserting a list of reports leaves none of their rows out. That a load acts on those verdicts, all in one transaction, is only tested. `load` exits with 0 only if it has read its input to the end.
 6. **Only the affected reports wait.**
-   - A report is parked only if its rows can't be sent, and only for a table that it has rows for.
+   - A report is parked only if its rows can't be sent, and only for its form's own table or that of a list that it has.
    - The schedule never loses or repeats a report. It keeps each one until it hands it over in a batch or with a change, and those that waited for a table go to the front of the queue when it's confirmed.
    - Asked for a change, it gives one whenever one is due and fewer than its limit are running.
    - Unless the worker stops with an error, it answers each report in a batch. When it makes a change, it either gives that change's reports back to the schedule or answers them.
@@ -70,12 +70,14 @@ Besides what's named above:
 
 - That each report is answered just once, and that the worker doesn't exit before that.
 - All the SQL, on a real Postgres: that a report lands whole and once through kills, outages, rejections and a second worker, that a load or a recovery waits for another worker's change, and that ids are locked in an order that can't deadlock.
-- That other tables keep loading during a slow change.
+- That other tables keep loading during a slow change, whatever the size of the pool.
+- That a report has rows for at most 1,000 tables, that a recovery holds one table at a time, and that statements and flattened reports stay within their sizes. `slow/limits.py` has the longest of these tests. Run it by hand, with `PROGRAM` and an empty `DATABASE_URL`.
 - Which fields are strays, and which lines are refused.
 
 ## What's checked at run time
 
 - Each load checks its rows against the catalog once more, and stores nothing if one doesn't fit.
+- A load holds at most 1,000 tables, and a batch with more is split.
 - Each insert compares the rows that landed with those that were sent, and the batch is rolled back if they differ.
 - A layout that's read from the catalog is checked against rule 4, and one that a change returns against rule 1.
 - `recover` checks each row's `_row`, `_parent` and `_position`, and then what it rebuilt against a digest of what was submitted.
