@@ -117,6 +117,8 @@ fn Flat.add_rows(
       }
 
       invariant every at in 0..position { has_item(@rows, number, list.path, at) }
+
+      // No position in this list is taken twice.
       invariant every later in number + 1..@rows.size {
         if @rows[later].is_in_list(number, list.path) { @rows[later].position() < position }
       }

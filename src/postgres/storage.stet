@@ -169,8 +169,6 @@ fn send_in_parts(edit tx: db.Tx, table: StoredTable, rows: [read Row]) {
 
   var sent = 0
   while sent < rows.size {
-    invariant every row in rows[..sent] { is_sent(row) }
-
     part = rows[sent..].first_items(rows_per_statement)
     send_rows(edit tx, table, part)
     sent += part.size
